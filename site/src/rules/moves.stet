@@ -1,0 +1,82 @@
+// The six kinds of move: when each is allowed, and what it does to the board.
+import ./board { Board, Strength }
+import ./hex { Cell }
+
+// A body needs this much strength for each guard that it pushes.
+pub const strength_to_push = 4
+
+pub type Kind = leap | split(Strength) | merge | gather | push | march
+
+// A body that gathers stays where it is, so then `from` and `to` are the same.
+pub data Move { kind: Kind, from: Cell, to: Cell }
+
+// How far this much strength can leap, or be thrown as a new double.
+pub table reach(strength: Int) -> Int {
+  1     => 3
+  2..=3 => 2
+  else  => 1
+}
+
+pub fn is_allowed(board: Board, move: Move) -> Bool {
+  Move { kind, from, to } = move
+  match kind {
+    :leap => board.has_body(from) and can_land(board, from, to, board.strength(from))
+    :split(part) => part < board.strength(from) and can_land(board, from, to, part)
+    :merge => board.has_body(from) and can_see(board, from, to)
+    :gather => board.has_body(from) and from == to and board.in_sight(from).size >= 2
+    :push => pushed_into(board, from, to) is not none
+    :march => board.has_guard(from) and hex.distance(from, to) == 1 and admits_guard(board, to)
+  }
+}
+
+// A leap passes over anything, so only the cell where it lands has to be empty.
+fn can_land(board: Board, from: Cell, to: Cell, strength: Int) -> Bool {
+  board.is_empty(to)
+    and hex.direction_to(from, to) is not none
+    and hex.distance(from, to) <= reach(strength)
+}
+
+fn can_see(board: Board, from: Cell, to: Cell) -> Bool {
+  hex.direction_to(from, to) is some(direction) and board.sighted(from, direction) == to
+}
+
+// The guards are forbidden to set foot in the garden.
+pub fn admits_guard(board: Board, cell: Cell) -> Bool {
+  board.is_empty(cell) and not hex.is_garden(cell)
+}
+
+// The cell behind the row of guards that starts at `to`, if the body at `from` can push them all.
+pub fn pushed_into(board: Board, from: Cell, to: Cell) -> Cell? {
+  if hex.distance(from, to) != 1 or not board.has_body(from) or not board.has_guard(to) {
+    return none
+  }
+
+  line = hex.ray(from, try hex.direction_to(from, to))
+  row_length = try line.find_where(cell => not board.has_guard(cell))
+  behind = line[row_length]
+  is_strong_enough = board.strength(from) >= row_length * strength_to_push
+  if is_strong_enough and admits_guard(board, behind) { behind } else { none }
+}
+
+pub fn make(edit board: Board, move: Move) {
+  require is_allowed(board, move)
+
+  Move { kind, from, to } = move
+  match kind {
+    :leap | :merge => board.transfer(from, to, board.strength(from))
+    :split(part) => board.transfer(from, to, part)
+    :gather => gather(edit board, to)
+    :march => board.move_guard(from, to)
+    :push => {
+      // Guards are all alike, so moving the first to the back shifts the whole row.
+      board.move_guard(to, pushed_into(board, from, to) else panic("the push was allowed"))
+      board.transfer(from, to, board.strength(from))
+    }
+  }
+}
+
+fn gather(edit board: Board, caller: Cell) {
+  require board.has_body(caller)
+
+  for double in board.in_sight(caller) { board.transfer(double, caller, board.strength(double)) }
+}

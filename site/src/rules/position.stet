@@ -1,0 +1,78 @@
+// A moment in a duel: the board, whose turn it is, and whether anyone has won.
+import ./board { Board, total_strength }
+import ./hex
+import ./moves { Move }
+import ./picture
+
+// The Monkey King wins with one body of this strength in the garden.
+pub const goal = 8
+
+// Once this much has been captured, too little is left to reach the goal.
+pub const fatal_loss = total_strength - goal + 1
+
+pub type Side = monkey | heaven
+pub type Ending = peaches_taken | monkey_subdued | incense_burned
+
+// `incense` is the number of moves that the Monkey King has left.
+pub data Position { board: Board, turn: Side, incense: Int, is_heaven_asleep: Bool = false }
+
+// Heaven is slow to wake, so the Monkey King opens with two moves. With only one, good guards hunt
+// him down against the edge before he has got anywhere.
+pub const opening = Position {
+  board: picture.read("""
+        . . . . .
+       . . . . . .
+      . . G G G . .
+     . . G . . G . .
+    . . G . . . G . .
+     . . G . . G . .
+      . . G G G . .
+       . . . . . .
+        . . 12 . .
+    """),
+  turn: :monkey,
+  incense: 20,
+  is_heaven_asleep: true,
+}
+
+pub fn Ending.winner(self) -> Side {
+  if self == :peaches_taken { :monkey } else { :heaven }
+}
+
+pub fn mover(move: Move) -> Side {
+  if move.kind is :march { :heaven } else { :monkey }
+}
+
+pub fn Position.ending(self) -> Ending? {
+  if hex.garden.any(cell => @board.strength(cell) >= goal) { return :peaches_taken }
+  if @board.captured >= fatal_loss { return :monkey_subdued }
+  if @incense <= 0 { return :incense_burned }
+  none
+}
+
+pub fn Position.allows(self, move: Move) -> Bool {
+  mover(move) == @turn and moves.is_allowed(@board, move) and @ending() is none
+}
+
+// This is none for a move that isn't allowed.
+pub fn Position.after(self, move: Move) -> Position? {
+  if not @allows(move) { return none }
+  var board = @board
+  moves.make(edit board, move)
+  board.capture_surrounded()
+  if @turn == :heaven { return Position { board, turn: :monkey, incense: @incense } }
+
+  turn = if @is_heaven_asleep or not can_march(board) { Side.monkey } else { Side.heaven }
+  Position { board, turn, incense: @incense - 1 }
+}
+
+fn can_march(board: Board) -> Bool {
+  for from in hex.cells {
+    if not board.has_guard(from) { continue }
+    for direction in 0..6 {
+      if hex.neighbor(from, direction) is some(to) and moves.admits_guard(board, to) { return true }
+    }
+  }
+
+  false
+}
