@@ -50,6 +50,10 @@ pub fn Board.in_sight(self, from: Cell) -> List<Cell> {
   seen
 }
 
+pub fn Board.strength_in_sight(self, from: Cell) -> Int {
+  @in_sight(from).sum(cell => @strength(cell))
+}
+
 // The edge of the board closes a side. So does a guard, whose halberd also closes the side to his
 // left and the side to his right.
 pub fn Board.is_closed(self, cell: Cell, side: Direction) -> Bool {
