@@ -65,6 +65,10 @@ fn Board.is_guarded(self, cell: Cell, side: Direction) -> Bool {
   hex.neighbor(cell, side) is some(beside) and @has_guard(beside)
 }
 
+pub fn Board.closed_sides(self, cell: Cell) -> Int {
+  hex.directions.count(side => @is_closed(cell, side))
+}
+
 pub fn Board.is_surrounded(self, cell: Cell) -> Bool {
   for side in 0..6 {
     if not @is_closed(cell, side) { return false }

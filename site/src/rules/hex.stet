@@ -19,6 +19,7 @@ const points = all_points()
 // The searches ask for these millions of times, so they're worked out when the page is built.
 const rays = List.filled_by(cell_count * 6, i => trace_ray(i / 6, i % 6))
 
+pub const directions: List<Direction> = [0, 1, 2, 3, 4, 5]
 pub const cells: List<Cell> = List.filled_by(cell_count, i => i)
 pub const garden: List<Cell> = cells.filter(cell => ring(cell) <= 1)
 

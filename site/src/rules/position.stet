@@ -66,6 +66,11 @@ pub fn Position.after(self, move: Move) -> Position? {
   Position { board, turn, incense: @incense - 1 }
 }
 
+// The position after a move that's known to be allowed.
+pub fn Position.following(self, move: Move) -> Position {
+  @after(move) else panic("that move isn't allowed")
+}
+
 fn can_march(board: Board) -> Bool {
   for from in hex.cells {
     if not board.has_guard(from) { continue }

@@ -1,0 +1,91 @@
+// Heaven has few moves and is thorough, so it tries every line to a fixed depth, by alpha-beta.
+import random
+import ../rules/choices
+import ../rules/moves { Move }
+import ../rules/position { Position }
+import ../rules/threats
+import ./judge
+
+const victory = 10_000
+const unbounded = 2 * victory
+
+// `depth` counts the moves of both sides. Each march is misjudged by up to `whim` points.
+pub data Skill { depth: Int, whim: Int }
+
+// Of `marches` that were allowed, `fatal` would have let the Monkey King win with his next move.
+pub data Verdict { move: Move, marches: Int, fatal: Int, positions: Int }
+
+type Search { positions: Int = 0 }
+
+pub fn choose(position: Position, skill: Skill, seed: Int) -> Verdict? {
+  marches = choices.all(position)
+  safe = marches.filter(march => is_safe(position, march))
+  if marches.is_empty() { return none }
+
+  // However careless the commander, he only picks among the safe marches while there are any.
+  candidates = if safe.is_empty() { marches[..] } else { safe[..] }
+  var search = Search {}
+  move = candidates[search.best_index(position, candidates, skill, seed)]
+  Verdict {
+    move,
+    marches: marches.size,
+    fatal: marches.size - safe.size,
+    positions: search.positions,
+  }
+}
+
+pub fn is_safe(position: Position, march: Move) -> Bool {
+  position.after(march) is some(next) and threats.winning_move(next) is none
+}
+
+fn Search.best_index(
+  edit self,
+  position: Position,
+  marches: [Move],
+  skill: Skill,
+  seed: Int,
+) -> Int {
+  var rng = random.new(seed), best = 0, lowest = unbounded
+  for i, march in marches {
+    error = rng.between(0, skill.whim)
+    score = error + @value(position.following(march), skill.depth - 1, -unbounded, lowest - error)
+    if score < lowest {
+      lowest = score
+      best = i
+    }
+  }
+
+  best
+}
+
+// The score for the Monkey King, which is only exact if it's between `floor` and `ceiling`. A win
+// counts for more with more incense left, so that neither side dawdles.
+fn Search.value(edit self, position: Position, depth: Int, floor: Int, ceiling: Int) -> Int {
+  @positions += 1
+  win = victory + position.incense
+  if position.ending() is some(ending) {
+    return if ending.winner() == :monkey { win } else { -win }
+  }
+
+  // The search never stops where doubles could merge into a win, since the judge can't see that.
+  is_looming = threats.looming_win(position) is not none
+  if is_looming and position.turn == :monkey { return win - 1 }
+  if depth <= 0 and not is_looming { return judge.score(position.board) }
+
+  var low = floor, high = ceiling
+  for move in if depth > 1 { likeliest_first(position) } else { choices.all(position) } {
+    score = @value(position.following(move), depth - 1, low, high)
+    if position.turn == :monkey { low = max(low, score) } else { high = min(high, score) }
+    if low >= high { break }
+  }
+
+  if position.turn == :monkey { low } else { high }
+}
+
+// Trying good moves early lets alpha-beta skip more of the rest.
+fn likeliest_first(position: Position) -> List<Move> {
+  sign = if position.turn == :monkey { -1 } else { 1 }
+  scored =
+    choices.all(position).map(move => (sign * judge.score(position.following(move).board), move))
+  scored.sorted_by(it => it.0).map(it => it.1)
+}
