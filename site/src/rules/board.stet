@@ -17,11 +17,13 @@ pub type Board { pub readonly pieces: List<Piece>, pub readonly captured: Int }
   // Strength on the board plus strength captured always equals the starting total.
   claim @captured >= 0 and @pieces.sum(strength_of) + @captured == total_strength
   claim @pieces.count(piece => piece is :guard) == guard_count
+  claim every cell in hex.garden { @pieces[cell] is not :guard }
 
 // Whatever strength isn't among the pieces counts as captured. This is none for pieces that no game
 // could have.
 pub fn Board.of(take pieces: List<Piece>) -> Board? {
   if pieces.size != hex.cell_count { return none }
+  if hex.garden.any(cell => pieces[cell] is :guard) { return none }
   standing = pieces.sum(strength_of)
   guards = pieces.count(piece => piece is :guard)
   if standing > total_strength or guards != guard_count { return none }
@@ -32,8 +34,18 @@ pub fn Board.strength(self, cell: Cell) -> Int { strength_of(@pieces[cell]) }
 pub fn Board.is_empty(self, cell: Cell) -> Bool { @pieces[cell] is :empty }
 pub fn Board.has_guard(self, cell: Cell) -> Bool { @pieces[cell] is :guard }
 pub fn Board.has_body(self, cell: Cell) -> Bool { @pieces[cell] is :body(_) }
-pub fn Board.bodies(self) -> List<Cell> { hex.cells.filter(cell => @has_body(cell)) }
 pub fn Board.guards(self) -> List<Cell> { hex.cells.filter(cell => @has_guard(cell)) }
+
+pub fn Board.bodies(self) -> List<Cell> {
+  claim every cell: Cell { result.has(cell) == @has_body(cell) }
+
+  var found = List<Cell>()
+  for cell in 0..hex.cell_count {
+    if @has_body(cell) { found.push(cell) }
+  }
+
+  found
+}
 
 // The body that can be seen from a cell in one direction, across nothing but empty cells.
 pub fn Board.sighted(self, from: Cell, direction: Direction) -> Cell? {
@@ -70,12 +82,10 @@ pub fn Board.closed_sides(self, cell: Cell) -> Int {
 }
 
 pub fn Board.is_surrounded(self, cell: Cell) -> Bool {
-  for side in 0..6 {
-    if not @is_closed(cell, side) { return false }
-  }
-
-  true
+  hex.directions.all(side => @is_closed(cell, side))
 }
+
+fn Board.is_caught(self, cell: Cell) -> Bool { @has_body(cell) and @is_surrounded(cell) }
 
 // Moves some or all of a body's strength to an empty cell, or into another body.
 pub fn Board.transfer(edit self, from: Cell, to: Cell, amount: Int) {
@@ -88,15 +98,20 @@ pub fn Board.transfer(edit self, from: Cell, to: Cell, amount: Int) {
 }
 
 pub fn Board.move_guard(edit self, from: Cell, to: Cell) {
-  require @has_guard(from) and @is_empty(to)
+  proved require @has_guard(from) and @is_empty(to) and not hex.is_garden(to)
 
   @pieces[from] = :empty
   @pieces[to] = :guard
 }
 
 pub fn Board.capture_surrounded(edit self) {
+  // Every surrounded body goes, and nothing else changes.
+  claim every cell: Cell {
+    @pieces[cell] == if old @is_caught(cell) { Piece.empty } else { old @pieces[cell] }
+  }
+
   for cell in 0..hex.cell_count {
-    if @has_body(cell) and @is_surrounded(cell) {
+    if @is_caught(cell) {
       @captured += @strength(cell)
       @pieces[cell] = :empty
     }

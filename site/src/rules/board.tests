@@ -3,9 +3,9 @@ import ./picture
 
 const crowded = picture.read("""
       1 G . . .
-     . . . . G .
+     . . . G . .
     . . . . 2 . .
-   . G . . G . . .
+   . G . . . G . .
   1 G . . . . G . .
    . . 3 . . . 1 G
     . . . . . G .
@@ -32,9 +32,9 @@ test "two opposite guards, three in a triangle, or fewer with the edge surround 
 }
 
 test "a guard closes his own side and the two next to it" {
-  sides: List<Direction> = [0, 1, 2, 3, 4, 5]
+  sides = hex.directions
   expect sides.filter(side => crowded.is_closed(at("e3"), side)) == [2, 3, 4, 5]
-  expect sides.filter(side => crowded.is_closed(at("d4"), side)) == [0, 1, 5]
+  expect sides.filter(side => crowded.is_closed(at("d5"), side)) == [0, 1, 5]
 }
 
 test "surrounded bodies are captured with all their strength" {
@@ -45,7 +45,8 @@ test "surrounded bodies are captured with all their strength" {
 }
 
 test "a body sees along a line as far as the first piece" {
-  expect names(crowded.in_sight(at("f4"))) == "f7 f3"
-  expect names(crowded.in_sight(at("i1"))) == "i2"
+  expect names(crowded.in_sight(at("f4"))) == "f7 f3 c5"
+  expect names(crowded.in_sight(at("i1"))) == "i2 c5"
+  expect names(crowded.in_sight(at("g4"))) == "i2"
   expect names(crowded.in_sight(at("e3"))) == "f3"
 }

@@ -47,6 +47,10 @@ pub fn admits_guard(board: Board, cell: Cell) -> Bool {
 
 // The cell behind the row of guards that starts at `to`, if the body at `from` can push them all.
 pub fn pushed_into(board: Board, from: Cell, to: Cell) -> Cell? {
+  claim if result is some(cell) {
+    board.has_body(from) and board.has_guard(to) and admits_guard(board, cell)
+  }
+
   if hex.distance(from, to) != 1 or not board.has_body(from) or not board.has_guard(to) {
     return none
   }
@@ -59,7 +63,10 @@ pub fn pushed_into(board: Board, from: Cell, to: Cell) -> Cell? {
 }
 
 pub fn make(edit board: Board, move: Move) {
-  require is_allowed(board, move)
+  proved require is_allowed(board, move)
+  claim every cell: Cell {
+    cell == move.to or board.strength(cell) <= old board.strength(cell)
+  }
 
   Move { kind, from, to } = move
   match kind {
@@ -77,6 +84,20 @@ pub fn make(edit board: Board, move: Move) {
 
 fn gather(edit board: Board, caller: Cell) {
   require board.has_body(caller)
+  claim board.strength(caller) <= old board.strength(caller) + old board.strength_in_sight(caller)
+  claim every cell: Cell {
+    cell == caller or board.strength(cell) <= old board.strength(cell)
+  }
 
-  for double in board.in_sight(caller) { board.transfer(double, caller, board.strength(double)) }
+  spec before = board
+  doubles = board.in_sight(caller)
+  for i, double in doubles {
+    invariant board.strength(caller)
+      <= before.strength(caller) + doubles[..i].sum(cell => before.strength(cell))
+    invariant every cell: Cell {
+      cell == caller or board.strength(cell) <= before.strength(cell)
+    }
+
+    board.transfer(double, caller, board.strength(double))
+  }
 }

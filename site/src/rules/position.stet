@@ -56,8 +56,10 @@ pub fn Position.allows(self, move: Move) -> Bool {
 
 // This is none for a move that isn't allowed.
 pub fn Position.after(self, move: Move) -> Position? {
+  claim (result is not none) == @allows(move)
+
   if not @allows(move) { return none }
-  var board = @board
+  var board = copy @board
   moves.make(edit board, move)
   board.capture_surrounded()
   if @turn == :heaven { return Position { board, turn: :monkey, incense: @incense } }

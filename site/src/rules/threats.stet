@@ -2,8 +2,10 @@
 import ./board { Board }
 import ./choices
 import ./hex { Cell }
-import ./moves { Kind, Move }
+import ./moves { Move }
 import ./position { Position, goal }
+
+part proofs/threats
 
 pub fn takes_peaches(position: Position, move: Move) -> Bool {
   position.after(move) is some(next) and next.ending() == :peaches_taken
@@ -13,39 +15,49 @@ pub fn takes_peaches(position: Position, move: Move) -> Bool {
 // reach, so it adds up strengths first, and only plays out the few moves that could be enough.
 pub fn winning_move(position: Position) -> Move? {
   claim if result is some(found) { takes_peaches(position, found) }
-
-  for to in hex.garden {
-    if win_by_gathering(position, to) is some(move) { return move }
+  claim if result is none {
+    every move: Move { not takes_peaches(position, move) }
   }
 
-  for from in position.board.bodies() {
-    for to in hex.garden {
-      if win_by_arriving(position, from, to) is some(move) { return move }
+  candidates = strong_enough(position.board)
+  found = candidates.first_where(move => takes_peaches(position, move))
+  if found is none {
+    prove every move: Move { not takes_peaches(position, move) } by {
+      if takes_peaches(position, move) { a_candidate_wins(position, move, candidates) }
     }
   }
 
-  none
+  found
 }
 
-fn win_by_gathering(position: Position, at: Cell) -> Move? {
-  board = position.board
-  if not board.has_body(at) { return none }
-  if board.strength(at) + board.strength_in_sight(at) < goal { return none }
-  if_winning(position, Move { kind: :gather, from: at, to: at })
-}
+// The moves that would bring enough strength together in the garden, if they turn out to be
+// allowed.
+fn strong_enough(board: Board) -> List<Move> {
+  claim every to in hex.garden { covers(result, board, to) }
 
-fn win_by_arriving(position: Position, from: Cell, to: Cell) -> Move? {
-  board = position.board
-  if board.strength(from) + board.strength(to) < goal { return none }
-  for kind in [Kind.merge, Kind.leap] {
-    if if_winning(position, Move { kind, from, to }) is some(move) { return move }
+  bodies = board.bodies()
+  var found = List<Move>()
+  for i, to in hex.garden {
+    invariant every done in hex.garden[..i] { covers(found, board, done) }
+
+    if could_gather(board, to) { found.push(Move { kind: :gather, from: to, to }) }
+    arrivers = bodies.filter(from => could_arrive(board, from, to))
+    found.append(arrivers.map(from => arrival(board, from, to)))
   }
 
-  none
+  found
 }
 
-fn if_winning(position: Position, move: Move) -> Move? {
-  if takes_peaches(position, move) { move } else { none }
+fn could_gather(board: Board, at: Cell) -> Bool {
+  board.has_body(at) and board.strength(at) + board.strength_in_sight(at) >= goal
+}
+
+fn could_arrive(board: Board, from: Cell, to: Cell) -> Bool {
+  board.has_body(from) and board.strength(from) + board.strength(to) >= goal
+}
+
+fn arrival(board: Board, from: Cell, to: Cell) -> Move {
+  Move { kind: if board.has_body(to) { :merge } else { :leap }, from, to }
 }
 
 // How the Monkey King would win if Heaven did nothing about it.
@@ -54,16 +66,8 @@ pub fn looming_win(position: Position) -> Move? {
 }
 
 // The bodies that one march could surround.
-pub fn exposed(board: Board) -> List<Cell> {
-  var found = List<Cell>()
-  bodies = board.bodies()
-  for march in choices.marches(board) {
-    var marched = copy board
-    moves.make(edit marched, march)
-    for cell in bodies {
-      if marched.is_surrounded(cell) and not found.has(cell) { found.push(cell) }
-    }
-  }
-
-  found.sorted()
+pub fn exposed(position: Position) -> List<Cell> {
+  heavens_turn = Position { ..position, turn: :heaven }
+  outcomes = choices.all(heavens_turn).map(march => heavens_turn.following(march))
+  position.board.bodies().filter(cell => outcomes.any(next => not next.board.has_body(cell)))
 }

@@ -18,6 +18,11 @@ pub data Verdict { move: Move, marches: Int, fatal: Int, positions: Int }
 type Search { positions: Int = 0 }
 
 pub fn choose(position: Position, skill: Skill, seed: Int) -> Verdict? {
+  // If any march would leave the Monkey King with no winning move, then the one that's chosen does.
+  claim if choices.all(position).any(march => is_safe(position, march)) {
+    result is some(verdict) and is_safe(position, verdict.move)
+  }
+
   marches = choices.all(position)
   safe = marches.filter(march => is_safe(position, march))
   if marches.is_empty() { return none }
@@ -35,6 +40,10 @@ pub fn choose(position: Position, skill: Skill, seed: Int) -> Verdict? {
 }
 
 pub fn is_safe(position: Position, march: Move) -> Bool {
+  claim result
+    == (position.after(march) is some(marched)
+      and every reply: Move { not threats.takes_peaches(marched, reply) })
+
   position.after(march) is some(next) and threats.winning_move(next) is none
 }
 
