@@ -1,0 +1,5 @@
+.strength {
+  fill: #fff7e0;
+  font: 700 17px var(--font-sans);
+  text-anchor: middle;
+}
