@@ -62,6 +62,15 @@ pub fn pushed_into(board: Board, from: Cell, to: Cell) -> Cell? {
   if is_strong_enough and admits_guard(board, behind) { behind } else { none }
 }
 
+// The strength that a move leaves in the cell where it ends, unless that's captured.
+pub fn arriving_strength(board: Board, move: Move) -> Int {
+  match move.kind {
+    :split(part) => part
+    :gather => board.strength(move.from) + board.strength_in_sight(move.from)
+    else => board.strength(move.from) + board.strength(move.to)
+  }
+}
+
 pub fn make(edit board: Board, move: Move) {
   proved require is_allowed(board, move)
   claim every cell: Cell {

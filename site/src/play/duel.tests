@@ -1,0 +1,23 @@
+import ../rules/position { move_of, opening }
+
+fn three_moves_in() -> Duel {
+  var duel = Duel(opening)
+  expect duel.play(move_of(:leap, "i3", "h3"))
+  expect duel.play(move_of(:split(3), "h3", "f5"))
+  expect duel.play(move_of(:march, "g3", "h2"))
+  duel
+}
+
+test "a move that isn't allowed changes nothing" {
+  var duel = three_moves_in()
+  expect not duel.play(move_of(:march, "h2", "g3"))
+  expect duel == three_moves_in()
+}
+
+test "taking back goes to just before the seat's own last move" {
+  (seat, left) = each((Seat.monkey, 1), (Seat.heaven, 2), (Seat.both, 2), (Seat.neither, 3))
+  var duel = three_moves_in(), replayed = Duel(opening)
+  for turn in duel.turns[..left] { expect replayed.play(turn.move) }
+  duel.take_back(seat)
+  expect duel == replayed
+}

@@ -1,0 +1,28 @@
+// Moves in plain words.
+import ../rules/board { Board }
+import ../rules/hex
+import ../rules/moves { Move }
+import ./duel { Turn }
+
+// `board` is the one that the move is made on.
+pub fn describe(board: Board, move: Move) -> Text {
+  (from, to) = (hex.name(move.from), hex.name(move.to))
+  strength = board.strength(move.from)
+  made = moves.arriving_strength(board, move)
+  match move.kind {
+    :leap =>
+      "{strength} {if moves.reach(strength) > 1 { "leaps" } else { "steps" }} from {from} to {to}"
+    :split(part) => "{strength} at {from} splits off {part} to {to}"
+    :merge => "{strength} at {from} merges into {to}, making {made}"
+    :gather =>
+      "{strength} at {from} gathers {board.in_sight(move.from).size} doubles, making {made}"
+    :push => "{strength} at {from} pushes into {to}"
+    :march => "A guard marches from {from} to {to}"
+  }
+}
+
+pub fn retell(turn: Turn) -> Text {
+  deed = describe(turn.before.board, turn.move)
+  captives = turn.captives().map(((cell, strength)) => "{strength} at {hex.name(cell)}")
+  if captives.is_empty() { "{deed}." } else { "{deed}. Heaven captures {captives.join(" and ")}!" }
+}
