@@ -21,3 +21,38 @@ body {
   color: var(--paper);
   background: radial-gradient(ellipse at 35% 45%, #22397a, var(--night) 70%) var(--night);
 }
+
+.page {
+  --background: #0d1630;
+  --foreground: #fbf1dc;
+  --card: #16234a;
+  --popover: #16234a;
+  --muted: #1d2d5c;
+  --accent: #263b74;
+  --secondary: #1d2d5c;
+  --border: #31447a;
+
+  max-width: 86rem;
+  margin-inline: auto;
+  padding: 0.9rem 1.5rem;
+  background: none;
+}
+
+main {
+  display: grid;
+  grid-template-columns: minmax(0, 1fr) 23rem;
+  gap: 1.5rem;
+  align-items: start;
+  margin-top: 0.9rem;
+}
+
+.sidebar { display: grid; gap: 0.9rem }
+
+/* On a narrow screen the board goes between the status and the rest of the sidebar. */
+@media (max-width: 56rem) {
+  .page { padding-inline: 0.8rem }
+  main { grid-template-columns: minmax(0, 1fr); gap: 0.7rem }
+  .sidebar { display: contents }
+  .banner { order: -2 }
+  .stage { order: -1; margin-inline: -0.7rem }
+}

@@ -1,13 +1,16 @@
-import ./rules/position { opening }
-import ./views/pieces { Pieces }
-import ./views/scenery { Scenery }
+import widgets/tooltips
+import ./views/orders { Orders }
+import ./views/stage { Stage }
 
 view Page() {
-  <main class="dark flow narrow">
-    <h1>"A Handful of Monkey Hairs"</h1>
-    <svg viewBox="-356 -310 712 620" role="group" aria-label="The board">
-      <Scenery/>
-      <Pieces board={opening.board}/>
-    </svg>
-  </main>
+  <div class="page dark">
+    <header><h1>"A Handful of Monkey Hairs"</h1></header>
+    <main>
+      <Stage/>
+      <div class="sidebar">
+        <Orders/>
+      </div>
+    </main>
+    <tooltips.Tooltips/>
+  </div>
 }

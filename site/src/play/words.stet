@@ -1,8 +1,9 @@
 // Moves in plain words.
 import ../rules/board { Board }
-import ../rules/hex
+import ../rules/hex { Cell }
 import ../rules/moves { Move }
 import ./duel { Turn }
+import ./offers { Offer }
 
 // `board` is the one that the move is made on.
 pub fn describe(board: Board, move: Move) -> Text {
@@ -25,4 +26,17 @@ pub fn retell(turn: Turn) -> Text {
   deed = describe(turn.before.board, turn.move)
   captives = turn.captives().map(((cell, strength)) => "{strength} at {hex.name(cell)}")
   if captives.is_empty() { "{deed}." } else { "{deed}. Heaven captures {captives.join(" and ")}!" }
+}
+
+pub fn advise(board: Board, offer: Offer) -> Text {
+  "{describe(board, offer.move)}.{offer.outlook.remark}"
+}
+
+pub fn contents(board: Board, cell: Cell) -> Text {
+  place = if hex.is_garden(cell) { "{hex.name(cell)}, in the garden" } else { hex.name(cell) }
+  match board.pieces[cell] {
+    :empty => place
+    :guard => "Guard at {place}"
+    :body(strength) => "Monkey of {strength} at {place}"
+  }
 }

@@ -1,0 +1,49 @@
+// The duel that's on the page, and the move that's being put together.
+import ./play/duel { Duel }
+import ./play/offers
+import ./rules/hex { Cell }
+import ./rules/moves { Move }
+import ./rules/position { opening }
+
+pub var current = Duel(opening)
+pub live now = @current.position
+pub live ending = @now.ending()
+pub live is_persons_turn = @ending is none
+
+var clicked: Cell? = none
+
+// How much to split off. If it's none, a move sends the most that can get there.
+pub var portion: Int? = none
+
+pub live movable = movable_pieces()
+
+// A lone body needs no click to be picked.
+pub live picked = if @movable.size == 1 { @movable.first() } else { @clicked }
+pub live offered = if @picked is some(cell) { offers.for_piece(@now, cell, @portion) } else { [] }
+
+fn movable_pieces() -> List<Cell> {
+  if not @is_persons_turn { return [] }
+  if @now.turn == :monkey { @now.board.bodies() } else { @now.board.guards() }
+}
+
+// Clicking another double picks it. Merging has its own buttons, so it can't happen by a slip.
+pub fn click(cell: Cell) {
+  if @movable.has(cell) {
+    pick(if @clicked == cell { none } else { cell })
+  } else if @offered.first_where(offer => offer.move.to == cell)?.move is some(move) {
+    play(move)
+  } else {
+    pick(none)
+  }
+}
+
+pub fn pick(cell: Cell?) {
+  @clicked = cell
+  @portion = none
+}
+
+pub fn set_portion(amount: Int?) { @portion = amount }
+
+pub fn play(move: Move) {
+  if @current.play(move) { pick(none) }
+}

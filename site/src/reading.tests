@@ -1,0 +1,38 @@
+// Helpers for page tests, which act on the board and read it back as a person would see it.
+import test_tabs { BrowserTab, css }
+import ./rules/hex { at }
+
+// Clicks each of the named cells in turn.
+pub fn click_cells(tab: BrowserTab, names: Str) {
+  for name in names.words() { tab.click(css("#cell-{at(name)}")) }
+}
+
+// The rows are 62 apart, and each is centered, with its cells 72 apart.
+fn drawn_at(name: Str) -> Text {
+  row = Int(name[0]) - Int('e')
+  width = 9 - row.abs()
+  column = Int(name[1]) - Int('1')
+  "[transform='translate({72 * column - 36 * (width - 1)} {62 * row})']"
+}
+
+fn cell_names() -> List<Text> { hex.cells.map(cell => hex.name(cell)) }
+
+// Lists the cells where something that matches is drawn, each with the text that it shows.
+fn survey(tab: BrowserTab, outer: Str, inner: Str) -> Text {
+  var found = List<Text>()
+  for name in cell_names() {
+    for text in tab.texts(css("{outer}{drawn_at(name)} {inner}")) {
+      found.push(if text.is_empty() { name } else { "{name}={text}" })
+    }
+  }
+
+  found.join(" ")
+}
+
+pub fn cells_with(tab: BrowserTab, selector: Str) -> Text { survey(tab, selector, "") }
+pub fn bodies(tab: BrowserTab) -> Text { cells_with(tab, ".body") }
+pub fn guards(tab: BrowserTab) -> Text { cells_with(tab, ".guard") }
+
+pub fn markers(tab: BrowserTab, selector: Str = ".marker") -> Text {
+  survey(tab, ".cell", selector)
+}

@@ -1,0 +1,25 @@
+.cell { outline: none }
+.cell > polygon { fill: transparent; stroke-width: 3; stroke-linejoin: round }
+.cell:focus-visible > polygon { stroke: white }
+.usable, .tag { cursor: pointer }
+
+@media (hover: hover) {
+  .usable:hover > polygon { fill: #ffffff1f }
+  .tag:hover { color: white }
+}
+
+.marker, .tag { color: var(--gold) }
+.exposed, .doomed, .fatal { color: var(--alarm) }
+.winning, .capturing { color: var(--jade) }
+
+.marker { pointer-events: none }
+.marker circle { fill: currentColor; stroke: var(--night); stroke-width: 2 }
+.marker path { fill: none; stroke: var(--night); stroke-width: 2.6; stroke-linecap: round }
+.marker text { fill: var(--night); font-size: 20px }
+.part > circle { fill: #0d1630dd; stroke: currentColor; stroke-dasharray: 6 4 }
+.part text { fill: currentColor }
+
+.tag rect { fill: currentColor; stroke: var(--night); stroke-width: 2 }
+.tag text { fill: var(--night); font-size: 12.5px }
+
+text { font-weight: 700; text-anchor: middle }

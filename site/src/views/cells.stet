@@ -1,0 +1,94 @@
+// The top layer of the board: a button over each cell, and the moves on offer.
+import ../game
+import ../play/offers { Offer }
+import ../play/words
+import ../rules/hex { Cell }
+import ../rules/position { opening }
+import ./geometry
+
+// The board is one stop for the Tab key, and the arrow keys move within it.
+var cursor: Cell = opening.board.bodies()[0]
+
+pub view Cells() {
+  for cell in hex.cells { <CellButton cell={cell}/> }
+  for offer in game.offered key offer.move.to {
+    if offer.is_union() { <UnionTag offer={offer}/> }
+  }
+}
+
+view CellButton(cell: Cell) {
+  live offer = game.offered.first_where(it => it.move.to == cell and not it.is_union())
+  live advice = @offer.map(it => words.advise(game.now.board, it))
+
+  <g
+    id="cell-{cell}"
+    class="cell"
+    class.usable={@offer is not none or game.movable.has(cell)}
+    transform={geometry.place(cell)}
+    role="button"
+    aria-label={@advice else words.contents(game.now.board, cell)}
+    aria-pressed={game.picked == cell}
+    data-tip={@advice}
+    tabindex={if @cursor == cell { 0 } else { -1 }}
+    on.focus={@cursor = cell}
+    on.click={game.click(cell)}
+    on.keydown={press(cell, event)}
+  >
+    <polygon points={geometry.hexagon}/>
+    if @offer is some(offer) { <Marker offer={offer}/> }
+  </g>
+}
+
+fn press(cell: Cell, event: KeyEvent) {
+  // No cell is straight above another, so Up and Down lean left and right by turns.
+  lean = hex.point(cell).r.floor_mod(2)
+  match event.key {
+    "Enter" | " " => game.click(cell)
+    "ArrowRight" => focus(hex.neighbor(cell, 0))
+    "ArrowLeft" => focus(hex.neighbor(cell, 3))
+    "ArrowUp" => focus(hex.neighbor(cell, 4 + lean) else hex.neighbor(cell, 5 - lean))
+    "ArrowDown" => focus(hex.neighbor(cell, 2 - lean) else hex.neighbor(cell, 1 + lean))
+    else => return
+  }
+
+  event.prevent_default()
+}
+
+fn focus(target: Cell?) {
+  if target is some(cell) { Window.focus("cell-{cell}") }
+}
+
+view Marker(offer: Offer) {
+  heading = 60 * (hex.direction_to(offer.move.from, offer.move.to) else 0)
+
+  <g class="marker {offer.outlook.name}" class.part={offer.move.kind is :split(_)}>
+    if offer.move.kind is :push | :march {
+      <circle r="15"/>
+      <path d="M-7 0H7M1-6 7 0 1 6" transform="rotate({heading})"/>
+    } else {
+      <circle r="19"/>
+      <text y="7">"{offer.strength}"</text>
+    }
+    if offer.outlook is :exposed | :doomed | :fatal {
+      <g class="caution" transform="translate(17 -16)">
+        <circle r="9"/>
+        <path d={if offer.outlook == :exposed { "M0-4V0M0 4V4.1" } else { "M-3-3 3 3M3-3-3 3" }}/>
+      </g>
+    }
+  </g>
+}
+
+// This is a shortcut for the pointer. The same move has a real button beside the board.
+view UnionTag(offer: Offer) {
+  <g
+    class="tag {offer.outlook.name}"
+    transform={geometry.place(offer.move.to)}
+    role="presentation"
+    on.click={game.play(offer.move)}
+  >
+    <rect x="-35" y="-43" width="70" height="23" rx="11.5"/>
+    <text y="-27">
+      "{if offer.move.kind is :gather { "Gather" } else { "Merge" }} {offer.strength}"
+    </text>
+  </g>
+}

@@ -1,0 +1,19 @@
+/* The height is held, so that nothing below jumps as the turns go by. */
+.orders { display: grid; gap: 0.5rem; align-content: start; min-height: 8rem }
+p { margin: 0; color: var(--faint) }
+
+.portions { display: grid; grid-template-columns: repeat(7, 1fr); gap: 0.3rem }
+.most { grid-column: span 2 }
+
+.portions button {
+  min-height: 2.2rem;
+  border: 1px solid var(--rule);
+  border-radius: 1.1rem;
+  font-weight: 600;
+  text-align: center;
+}
+
+.portions button:hover { border-color: var(--gold) }
+.portions [aria-pressed="true"] { color: var(--night); background: var(--gold) }
+
+.unions { display: flex; flex-wrap: wrap; gap: 0.3rem }

@@ -1,0 +1,81 @@
+// The controls for the piece that's picked: how much to send, and whom to merge with.
+import ../game
+import ../play/offers { Offer }
+import ../rules/hex
+
+pub view Orders() {
+  live strength = if game.picked is some(cell) { game.now.board.strength(cell) } else { 0 }
+  live unions = game.offered.filter(offer => offer.is_union())
+
+  <section class="orders" aria-label="Orders">
+    <p>{prompt(@strength)}</p>
+    if @strength > 1 { <Portions strength={@strength}/> }
+    if not @unions.is_empty() {
+      <div class="unions">
+        for offer in @unions key offer.move.to {
+          <button
+            class="small"
+            class.primary={offer.outlook == :winning}
+            on.click={game.play(offer.move)}
+          >
+            {union_label(offer)}
+          </button>
+        }
+      </div>
+    }
+  </section>
+}
+
+view Portions(strength: Int) {
+  <div class="portions" role="group" aria-label="Strength to send">
+    <button
+      class="plain most"
+      aria-pressed={game.portion is none}
+      on.click={game.set_portion(none)}
+    >
+      "Most"
+    </button>
+    for amount in 1..strength {
+      <button
+        class="plain"
+        aria-label="Send {amount}"
+        aria-pressed={game.portion == amount}
+        on.click={game.set_portion(amount)}
+      >
+        "{amount}"
+      </button>
+    }
+  </div>
+}
+
+fn prompt(strength: Int) -> Text {
+  if not game.is_persons_turn { return "" }
+  if game.picked is none {
+    return if game.now.turn == :monkey {
+      "Pick a monkey to move, split or merge."
+    } else {
+      "Pick a guard to march."
+    }
+  }
+
+  if game.offered.is_empty() { return "There's nowhere for that to go." }
+  if game.portion is some(amount) {
+    return "Pick a cell for a double of {amount}. That leaves {strength - amount}."
+  }
+
+  match strength {
+    0 => "Pick a cell to march to."
+    1 => "A single hair can't split, but it leaps three cells."
+    else => "Pick a numbered cell to send that much there, or send less:"
+  }
+}
+
+fn union_label(offer: Offer) -> Text {
+  deed = if offer.move.kind is :gather {
+    "Gather all in sight"
+  } else {
+    "Merge into {hex.name(offer.move.to)}"
+  }
+
+  "{deed} ({offer.strength})"
+}
