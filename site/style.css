@@ -46,7 +46,8 @@ main {
   margin-top: 0.9rem;
 }
 
-.sidebar { display: grid; gap: 0.9rem }
+.sidebar { display: grid; gap: 0.8rem }
+.sidebar section > h2 { margin: 0 0 0.2rem; color: var(--gold); font-size: 1.05rem }
 
 /* On a narrow screen the board goes between the status and the rest of the sidebar. */
 @media (max-width: 56rem) {

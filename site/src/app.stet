@@ -1,4 +1,6 @@
 import widgets/tooltips
+import ./views/chronicle { Chronicle }
+import ./views/tally { Tally }
 import ./views/orders { Orders }
 import ./views/stage { Stage }
 
@@ -9,6 +11,8 @@ view Page() {
       <Stage/>
       <div class="sidebar">
         <Orders/>
+        <Tally/>
+        <Chronicle/>
       </div>
     </main>
     <tooltips.Tooltips/>

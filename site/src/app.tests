@@ -53,3 +53,25 @@ test "the board can be played from the keyboard" {
   expect bodies(tab) == "f5=3 h3=9"
   expect tab.is_focused("Monkey of 3 at f5, in the garden")
 }
+
+test "the tally and the chronicle follow a duel with a capture in it" {
+  tab = open_tab("/")
+  expect tab.texts(css(".figure")) == ["0 of 8", "12 free, 0 captured", "20 moves left"]
+  expect tab.is_visible("Nobody has moved yet.")
+
+  click_cells(tab, "i1 i3 h4 g3 h2")
+  tab.click("Send 2")
+  click_cells(tab, "f4 c3 b2 h4 e4")
+  expect bodies(tab) == "e4=1 f4=2 h4=6"
+  expect tab.texts(css(".figure")) == ["2 of 8", "9 free, 3 captured", "16 moves left"]
+  expect (tab.count(css(".ripe")), tab.count(css(".hair")), tab.count(css(".lost"))) == (2, 12, 3)
+  expect tab.attribute(css(".stick"), "d") == "M20 14h240"
+  expect tab.texts(css(".chronicle li")) == [
+    "7 at h4 splits off 1 to e4.",
+    "A guard marches from c3 to b2.",
+    "9 at h4 splits off 2 to f4.",
+    "A guard marches from g3 to h2. Heaven captures 3 at i1!",
+    "9 steps from i3 to h4.",
+    "12 at i3 splits off 3 to i1.",
+  ]
+}

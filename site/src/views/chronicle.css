@@ -1,0 +1,5 @@
+ol { max-height: 7.2rem; margin: 0; padding-left: 2rem; overflow-y: auto }
+li, p { margin: 0.1rem 0; color: var(--faint) }
+li:first-child { color: var(--paper) }
+.monkey::marker { color: var(--gold) }
+.heaven::marker { color: var(--frost) }

@@ -1,0 +1,27 @@
+.tally {
+  display: grid;
+  grid-template-columns: 1fr;
+  gap: 0.55rem;
+  margin: 0;
+  padding-block: 0.8rem;
+  border-block: 1px solid var(--rule);
+}
+
+.tally > div { display: grid; grid-template-columns: 1fr auto; gap: 0.1rem }
+dt { color: var(--faint); font-weight: 400 }
+dd { margin: 0 }
+.figure { font-weight: 600; font-variant-numeric: tabular-nums }
+.gauge { grid-column: span 2 }
+svg { display: block; width: 100%; max-width: 24rem; overflow: visible }
+
+.peach { opacity: 0.2; transition: opacity 0.5s }
+.ripe { opacity: 1 }
+.hair { color: var(--gold); transition: color 0.5s }
+.lost { color: #4a5a8a }
+.limit { stroke: var(--faint); stroke-dasharray: 2 3 }
+
+.ash { stroke: #4a5a8a; stroke-width: 3; stroke-dasharray: 3 12 }
+.stick { stroke: #c9744f; stroke-width: 5; stroke-dasharray: 14 1 }
+.holder { fill: #b98f42 }
+.ember { fill: #ffd08a; filter: drop-shadow(0 0 4px #ff5a2a) }
+.smoke { fill: none; stroke: #aab7d877; stroke-width: 1.5; stroke-linecap: round }
