@@ -4,10 +4,12 @@ import ./play/offers
 import ./rules/hex { Cell }
 import ./rules/moves { Move }
 import ./rules/position { opening }
+import ./rules/threats
 
 pub var current = Duel(opening)
 pub live now = @current.position
 pub live ending = @now.ending()
+pub live looming = threats.looming_win(@now)
 pub live is_persons_turn = @ending is none
 
 var clicked: Cell? = none
