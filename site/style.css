@@ -38,6 +38,10 @@ body {
   background: none;
 }
 
+.masthead { display: flex; flex-wrap: wrap; gap: 0.5rem 1rem; align-items: center; justify-content: space-between }
+.masthead h1 { margin: 0; color: var(--gold); font-size: clamp(1.4rem, 3vw, 2rem); line-height: 1.1 }
+.masthead p { margin: 0; color: var(--faint) }
+
 main {
   display: grid;
   grid-template-columns: minmax(0, 1fr) 23rem;

@@ -1,5 +1,5 @@
 import test_tabs { css, open_tab }
-import ./reading { bodies, cells_with, click_cells, guards, markers }
+import ./reading { bodies, cells_with, click_cells, guards, markers, open_duel }
 
 with test_tabs
 
@@ -12,14 +12,14 @@ test "the page opens with the Monkey King below twelve guards, ready to move" {
 }
 
 test "a numbered cell gets that much strength" {
-  tab = open_tab("/")
+  tab = open_duel()
   click_cells(tab, "i5")
   expect bodies(tab) == "i3=9 i5=3"
   expect markers(tab) == ""
 }
 
 test "a portion is used for one move, and is forgotten when another body is picked" {
-  tab = open_tab("/")
+  tab = open_duel()
   tab.click("Send 5")
   expect tab.is_visible("Pick a cell for a double of 5. That leaves 7.")
   click_cells(tab, "h3 i3")
@@ -32,13 +32,13 @@ test "a portion is used for one move, and is forgotten when another body is pick
 }
 
 test "a click that's out of reach moves nothing" {
-  tab = open_tab("/")
+  tab = open_duel()
   click_cells(tab, "e5 g3 a1")
   expect bodies(tab) == "i3=12"
 }
 
 test "clicking another double picks it, and only a button or a tag merges them" {
-  tab = open_tab("/")
+  tab = open_duel()
   click_cells(tab, "i5 i3 i5")
   expect bodies(tab) == "i3=9 i5=3"
   expect cells_with(tab, ".tag") == "i3=Merge 12"
@@ -47,7 +47,7 @@ test "clicking another double picks it, and only a button or a tag merges them" 
 }
 
 test "the board can be played from the keyboard" {
-  tab = open_tab("/")
+  tab = open_duel()
   tab.focus("Monkey of 12 at i3")
   for key in ["down", "up", "enter", "up", "up", "right", "space"] { tab.press(key) }
   expect bodies(tab) == "f5=3 h3=9"
@@ -55,7 +55,7 @@ test "the board can be played from the keyboard" {
 }
 
 test "the tally and the chronicle follow a duel with a capture in it" {
-  tab = open_tab("/")
+  tab = open_duel()
   expect tab.texts(css(".figure")) == ["0 of 8", "12 free, 0 captured", "20 moves left"]
   expect tab.is_visible("Nobody has moved yet.")
 

@@ -1,16 +1,24 @@
 // The duel that's on the page, and the move that's being put together.
-import ./play/duel { Duel }
+import worker
+import ./play/duel { Duel, Seat, plays }
 import ./play/offers
 import ./rules/hex { Cell }
 import ./rules/moves { Move }
-import ./rules/position { opening }
+import ./rules/position { Position, opening }
 import ./rules/threats
+import ./search/rival { Level, Verdict }
 
+// The computer waits this long before it thinks, so that the last move can be seen.
+const pause = 700ms
+
+pub data Setup { seat: Seat = :monkey, level: Level = :easy }
+
+pub var setup = Setup {}
 pub var current = Duel(opening)
 pub live now = @current.position
 pub live ending = @now.ending()
 pub live looming = threats.looming_win(@now)
-pub live is_persons_turn = @ending is none
+pub live is_persons_turn = @ending is none and plays(@setup.seat, @now.turn)
 
 var clicked: Cell? = none
 
@@ -48,4 +56,30 @@ pub fn set_portion(amount: Int?) { @portion = amount }
 
 pub fn play(move: Move) {
   if @current.play(move) { pick(none) }
+}
+
+pub fn start(chosen: Setup) {
+  @setup = chosen
+  @current = Duel(opening)
+  pick(none)
+}
+
+// This starts over whenever the duel changes, so a move is never made on a board it wasn't meant
+// for.
+task play_for_computer {
+  run while @ending is none and not @is_persons_turn
+  restart on @current, @setup
+
+  await sleep(pause)
+  verdict = await consult(@now, @setup.level)
+  play(verdict.move())
+}
+
+fn consult(take position: Position, level: Level) -> Verdict {
+  seed = Random.below(1_000_000)
+  answer = await worker.run(() => rival.think(position, level, seed))
+
+  // If no worker can be started, it's better to hold up the page than to abandon the duel.
+  verdict = answer else rival.think(position, level, seed)
+  verdict else panic("a duel that isn't over has a move")
 }

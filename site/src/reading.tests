@@ -1,6 +1,15 @@
 // Helpers for page tests, which act on the board and read it back as a person would see it.
-import test_tabs { BrowserTab, css }
+import test_tabs { BrowserTab, css, open_tab }
 import ./rules/hex { at }
+
+pub fn open_duel(seat: Str = "Play with a friend") -> BrowserTab {
+  tab = open_tab("/")
+  for label in ["New duel", seat, "Begin"] { tab.click(label) }
+  tab
+}
+
+pub fn banner(tab: BrowserTab) -> Text { tab.texts(css(".banner h2, .banner p")).join(": ") }
+pub fn moves_made(tab: BrowserTab) -> Int { tab.count(css(".chronicle li")) }
 
 // Clicks each of the named cells in turn.
 pub fn click_cells(tab: BrowserTab, names: Str) {

@@ -6,9 +6,9 @@ import ./monkey
 
 pub table Level | label: Str | commander: Str | depth: Int | whim: Int | king: Str
     | daydreams: Int {
-  easy | "Easy" | "Mighty Spirit" | 1 | 90 | "Stone Monkey"         | 12
-  fair | "Fair" | "Prince Nezha"  | 2 | 20 | "Handsome Monkey King" | 200
-  hard | "Hard" | "Erlang Shen"   | 4 | 6  | "Great Sage"           | 3000
+  easy | "Easy" | "Mighty Spirit" | 1 | 90 | "Stone Monkey" | 12
+  fair | "Fair" | "Prince Nezha"  | 2 | 20 | "Sun Wukong"   | 200
+  hard | "Hard" | "Erlang Shen"   | 4 | 6  | "Great Sage"   | 3000
 }
 
 pub type Verdict = of_heaven(heaven.Verdict) | of_monkey(monkey.Verdict)

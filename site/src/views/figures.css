@@ -3,3 +3,5 @@
   font: 700 17px var(--font-sans);
   text-anchor: middle;
 }
+
+.portrait { flex: none; width: 3.6rem }

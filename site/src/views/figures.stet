@@ -1,4 +1,8 @@
 // The cast, each drawn around the origin to fit one cell.
+import ../rules/position { Side }
+
+// One of the pheasant feathers that a body wears if it's heavy enough to push.
+const plume = "M3-22C7-44 33-48 32-17"
 
 // A body grows at each strength where it moves differently.
 table bulk(strength: Int) -> F64 {
@@ -23,18 +27,28 @@ pub view Body(strength: Int) {
   <text class="strength" y="30.5">"{strength}"</text>
 }
 
+pub view Portrait(side: Side) {
+  <svg class="portrait" viewBox="-38 -45 76 76" aria-hidden="true">
+    if side == :monkey { <Monkey is_plumed={true}/> } else { <Guard/> }
+  </svg>
+}
+
 // His face is the red peach of the opera mask, under the golden headband.
 pub view Monkey(is_plumed: Bool) {
   <g stroke="#4a2108" stroke-width="1.5" stroke-linejoin="round" stroke-linecap="round">
     for side in [-1, 1] {
       <g transform="scale({side} 1)">
         if is_plumed {
-          <path
-            d="M3-22C6-44 26-48 34-30 26-41 12-38 7-21Z"
-            fill="#ff6a45"
-            stroke="#ffd977"
-            stroke-width="1"
-          />
+          <g fill="none">
+            <path d={plume} stroke="#ffcf6b" stroke-width="3"/>
+            <path
+              d={plume}
+              stroke="#c8401f"
+              stroke-width="3"
+              stroke-dasharray="2.5 3"
+              stroke-linecap="butt"
+            />
+          </g>
         }
         <circle cx="23" cy="1" r="7.5" fill="#e39a2d"/>
         <circle cx="24" cy="1" r="3.5" fill="#ffd9b0" stroke="none"/>

@@ -1,10 +1,10 @@
-import test_tabs { css, open_tab }
-import ../reading { cells_with, click_cells }
+import test_tabs { css }
+import ../reading { cells_with, click_cells, open_duel }
 
 with test_tabs
 
 test "a bar is drawn on each closed side" {
-  tab = open_tab("/")
+  tab = open_duel()
   expect tab.count(css(".noose path")) == 2
   click_cells(tab, "h3 h2")
 
@@ -16,7 +16,7 @@ test "a bar is drawn on each closed side" {
 }
 
 test "the last move, a line of sight and a body in danger are all marked" {
-  tab = open_tab("/")
+  tab = open_duel()
   expect cells_with(tab, ".halo") == "i3" and cells_with(tab, ".peril") == ""
   click_cells(tab, "i5")
   expect cells_with(tab, ".trail") == "i3 i5"
@@ -26,7 +26,7 @@ test "the last move, a line of sight and a body in danger are all marked" {
 }
 
 test "the line of a winning merge lights up" {
-  tab = open_tab("/")
+  tab = open_duel()
   click_cells(tab, "h3 f5")
   expect tab.count(css(".thread")) == 0
   click_cells(tab, "g4 h4")

@@ -1,0 +1,75 @@
+import test_tabs { becomes_true, css, open_tab, wait }
+import ./reading { banner, bodies, click_cells, markers, moves_made, open_duel }
+
+with test_tabs
+
+test "Heaven answers after the second move, and its guards can't be moved for it" {
+  tab = open_tab("/")
+  expect banner(tab)
+    == "Your move: Heaven is slow to wake, so the Monkey King opens with two moves."
+  click_cells(tab, "h3")
+  wait(5s)
+  expect moves_made(tab) == 1
+  click_cells(tab, "f5 c3 b2")
+  expect tab.is_visible("Mighty Spirit is thinking…") and moves_made(tab) == 2
+  wait(5s)
+  expect tab.is_visible("Your move") and moves_made(tab) == 3
+}
+
+test "the computer opens for the Monkey King when a person commands Heaven" {
+  tab = open_duel(seat: "Command Heaven")
+  expect tab.is_visible("Stone Monkey is thinking…") and markers(tab) == ""
+  wait(5s)
+  expect moves_made(tab) == 2
+  click_cells(tab, "c4")
+  expect markers(tab) == "b3 b4"
+}
+
+test "a new duel that's begun while the computer thinks gets no stale move" {
+  tab = open_duel(seat: "Watch")
+  wait(each(300ms, 705ms))
+  for label in ["New duel", "Be the Monkey King", "Begin"] { tab.click(label) }
+  wait(5s)
+  expect moves_made(tab) == 0
+}
+
+test "a level only counts once the duel is begun" {
+  (button, commander) = each(("Cancel", "Mighty Spirit"), ("Begin", "Erlang Shen"))
+  tab = open_tab("/")
+  for label in ["New duel", "Hard", button] { tab.click(label) }
+  click_cells(tab, "h3 f5")
+  expect tab.is_visible("{commander} is thinking…")
+}
+
+test "doubles gather into a win, after fair warning" {
+  tab = open_duel()
+  click_cells(tab, "h3 f5 c3 b2 h3 h4 b2 c3 h4 f4 c3 b2 f4 e5 b2 c3 h4 f4")
+  expect banner(tab) == "Heaven to move: The Monkey King threatens to win at e5!"
+  click_cells(tab, "c3 b2 e5")
+  expect banner(tab) == "The Monkey King to move: The Monkey King can win now at e5!"
+  tab.click("Gather all in sight (9)")
+  expect bodies(tab) == "e5=9 h4=3"
+  expect banner(tab) == "The Monkey King wins: He eats the peaches of immortality, every last one."
+  click_cells(tab, "b2 c3 h4 h3")
+  expect moves_made(tab) == 12
+}
+
+test "a Monkey King who barges into the ring is surrounded, even by the easiest commander" {
+  tab = open_tab("/")
+  click_cells(tab, "h3 g3")
+  wait(2s)
+  expect bodies(tab) == ""
+  expect banner(tab).starts_with("Heaven wins: Too many doubles are hairs again.")
+}
+
+test "Heaven wins when the twentieth move falls short" {
+  tab = open_duel()
+  click_cells(tab, "h3 h4")
+  for _ in 0..9 { click_cells(tab, "c3 b2 h3 b2 c3 h4") }
+  expect banner(tab).starts_with("Heaven wins: The incense has burned out")
+}
+
+test "a duel that's watched plays itself to the end" {
+  tab = open_duel(seat: "Watch")
+  expect becomes_true(60s, () => tab.has_text(css(".banner h2"), "wins"))
+}

@@ -1,0 +1,52 @@
+// Whose turn it is and what matters most just now, or else how the duel ended.
+import ../game
+import ../rules/hex
+import ../rules/position { Ending, Side, fatal_loss, goal }
+import ../rules/threats
+import ./figures { Portrait }
+
+pub view Banner() {
+  live side = game.ending?.winner() else game.now.turn
+
+  <div class="banner {@side.name}" role="status">
+    <Portrait side={@side}/>
+    <div><h2>{headline()}</h2><p>{news()}</p></div>
+  </div>
+}
+
+fn headline() -> Text {
+  turn = game.now.turn
+  if game.ending is some(ending) { return "{side_name(ending.winner())} wins" }
+  if not game.is_persons_turn { return "{game.setup.level.player(turn)} is thinking…" }
+  if game.setup.seat == :both { "{side_name(turn)} to move" } else { "Your move" }
+}
+
+fn news() -> Text {
+  if game.ending is some(ending) { return epitaph(ending) }
+  if game.looming is some(win) {
+    lead = if game.now.turn == :monkey { "can win now" } else { "threatens to win" }
+    return "The Monkey King {lead} at {hex.name(win.to)}!"
+  }
+
+  if game.now.is_heaven_asleep {
+    return "Heaven is slow to wake, so the Monkey King opens with two moves."
+  }
+
+  exposed = threats.exposed(game.now).map(cell => hex.name(cell))
+  if not exposed.is_empty() { return "One march could surround {exposed.join(" or ")}!" }
+  match game.now.turn {
+    :monkey => "The Monkey King needs one body of {goal} among the peaches."
+    :heaven => "Heaven has to capture {fatal_loss} hairs, or outlast the incense."
+  }
+}
+
+table epitaph(ending: Ending) -> Str {
+  :peaches_taken  => "He eats the peaches of immortality, every last one."
+  :monkey_subdued => "Too many doubles are hairs again. It's five hundred years under the mountain."
+  :incense_burned => "The incense has burned out, and the peaches go to the Queen Mother's feast."
+}
+
+table side_name(side: Side) -> Str {
+  :monkey => "The Monkey King"
+  :heaven => "Heaven"
+}
