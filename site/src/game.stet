@@ -1,6 +1,6 @@
 // The duel that's on the page, and the move that's being put together.
 import worker
-import ./play/duel { Duel, Seat, plays }
+import ./play/duel { Duel, Seat, Turn, plays }
 import ./play/offers
 import ./rules/hex { Cell }
 import ./rules/moves { Move }
@@ -19,6 +19,9 @@ pub live now = @current.position
 pub live ending = @now.ending()
 pub live looming = threats.looming_win(@now)
 pub live is_persons_turn = @ending is none and plays(@setup.seat, @now.turn)
+
+// This is none unless the board got as it is by a move, so that nothing else is animated.
+pub var just_played: Turn? = none
 
 var clicked: Cell? = none
 
@@ -55,12 +58,15 @@ pub fn pick(cell: Cell?) {
 pub fn set_portion(amount: Int?) { @portion = amount }
 
 pub fn play(move: Move) {
-  if @current.play(move) { pick(none) }
+  if not @current.play(move) { return }
+  @just_played = @current.turns.last()
+  pick(none)
 }
 
 pub fn start(chosen: Setup) {
   @setup = chosen
   @current = Duel(opening)
+  @just_played = none
   pick(none)
 }
 

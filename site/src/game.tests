@@ -1,5 +1,5 @@
 import test_tabs { becomes_true, css, open_tab, wait }
-import ./reading { banner, bodies, click_cells, markers, moves_made, open_duel }
+import ./reading { banner, bodies, cells_with, click_cells, markers, moves_made, open_duel }
 
 with test_tabs
 
@@ -50,6 +50,7 @@ test "doubles gather into a win, after fair warning" {
   tab.click("Gather all in sight (9)")
   expect bodies(tab) == "e5=9 h4=3"
   expect banner(tab) == "The Monkey King wins: He eats the peaches of immortality, every last one."
+  expect cells_with(tab, ".feast") == "e5=9" and tab.count(css(".net")) == 0
   click_cells(tab, "b2 c3 h4 h3")
   expect moves_made(tab) == 12
 }
@@ -58,7 +59,7 @@ test "a Monkey King who barges into the ring is surrounded, even by the easiest 
   tab = open_tab("/")
   click_cells(tab, "h3 g3")
   wait(2s)
-  expect bodies(tab) == ""
+  expect bodies(tab) == "" and tab.count(css(".net path")) == 3 * 9
   expect banner(tab).starts_with("Heaven wins: Too many doubles are hairs again.")
 }
 

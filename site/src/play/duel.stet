@@ -4,6 +4,7 @@ import ../rules/moves { Move }
 import ../rules/position { Position, Side }
 
 pub data Turn { before: Position, move: Move }
+pub data Travel { from: Cell, to: Cell }
 
 // Which sides people play. The computer plays the rest.
 pub type Seat = monkey | heaven | both | neither
@@ -45,4 +46,24 @@ pub fn Turn.captives(self) -> List<(Cell, Int)> {
   if not moves.is_allowed(board, @move) { panic("a turn's move was allowed") }
   moves.make(edit board, @move)
   board.bodies().filter(cell => board.is_surrounded(cell)).map(cell => (cell, board.strength(cell)))
+}
+
+// Each piece that this turn moved.
+pub fn Turn.travels(self) -> List<Travel> {
+  Move { kind, from, to } = @move
+  match kind {
+    :gather => @before.board.in_sight(to).map(double => Travel { from: double, to })
+    :push => {
+      direction = hex.direction_to(from, to) else panic("a push goes to a neighbor")
+      var found = List<Travel>(), behind = from
+      for cell in hex.ray(from, direction) {
+        found.push(Travel { from: behind, to: cell })
+        if @before.board.is_empty(cell) { break }
+        behind = cell
+      }
+
+      found
+    }
+    else => [Travel { from, to }]
+  }
 }

@@ -1,6 +1,7 @@
 // The board's picture, layer by layer.
 import ../game
 import ./cells { Cells }
+import ./finale { Finale }
 import ./omens { Omens }
 import ./pieces { Pieces }
 import ./scenery { Scenery }
@@ -10,8 +11,10 @@ pub view Stage() {
     <svg viewBox="-352 -308 704 616" role="group" aria-label="The board">
       <Scenery/>
       <Omens/>
-      <Pieces board={game.now.board}/>
+      // A new key for each move starts its animations afresh.
+      <Pieces key={game.current.turns.size} board={game.now.board} just_played={game.just_played}/>
       <Cells/>
+      <Finale position={game.now}/>
     </svg>
   </div>
 }
