@@ -4,6 +4,7 @@ import ./views/banner { Banner }
 import ./views/new_duel { NewDuel }
 import ./views/chronicle { Chronicle }
 import ./views/tally { Tally }
+import ./views/thoughts { Thoughts }
 import ./views/orders { Orders }
 import ./views/stage { Stage }
 
@@ -20,6 +21,7 @@ view Page() {
         <Banner/>
         <Orders/>
         <Tally/>
+        <Thoughts/>
         <Chronicle/>
       </div>
     </main>

@@ -22,6 +22,7 @@ pub live is_persons_turn = @ending is none and plays(@setup.seat, @now.turn)
 
 // This is none unless the board got as it is by a move, so that nothing else is animated.
 pub var just_played: Turn? = none
+pub var last_verdict: Verdict? = none
 
 var clicked: Cell? = none
 
@@ -67,6 +68,7 @@ pub fn start(chosen: Setup) {
   @setup = chosen
   @current = Duel(opening)
   @just_played = none
+  @last_verdict = none
   pick(none)
 }
 
@@ -78,6 +80,7 @@ task play_for_computer {
 
   await sleep(pause)
   verdict = await consult(@now, @setup.level)
+  @last_verdict = verdict
   play(verdict.move())
 }
 

@@ -74,3 +74,13 @@ test "a duel that's watched plays itself to the end" {
   tab = open_duel(seat: "Watch")
   expect becomes_true(60s, () => tab.has_text(css(".banner h2"), "wins"))
 }
+
+test "Heaven says how many marches would have opened a winning merge, and makes none of them" {
+  tab = open_tab("/")
+  click_cells(tab, "h3 f5")
+  wait(2s)
+
+  // The body at h3 blocks two of the ring's 30 marches. Of the rest, g4 to h4 opens his view.
+  expect tab.has_text(css(".thoughts"), "Of his 28 marches, 1 would have let the doubles win")
+  expect tab.count(css(".decisive")) == 0
+}

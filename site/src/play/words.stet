@@ -2,6 +2,7 @@
 import ../rules/board { Board }
 import ../rules/hex { Cell }
 import ../rules/moves { Move }
+import ../search/rival { Verdict }
 import ./duel { Turn }
 import ./offers { Offer }
 
@@ -39,4 +40,29 @@ pub fn contents(board: Board, cell: Cell) -> Text {
     :guard => "Guard at {place}"
     :body(strength) => "Monkey of {strength} at {place}"
   }
+}
+
+pub fn explain(verdict: Verdict) -> Text {
+  match verdict {
+    :of_heaven(found) => {
+      effort = "He weighed {found.positions.with_noun("position", "positions")}, line by line."
+      "{effort} {danger(found.fatal, found.marches)}"
+    }
+    :of_monkey(found) => {
+      effort = "He daydreamed {found.daydreams.with_noun("future", "futures")}"
+      "{effort} to choose among {found.choices} moves. {mood(found.hope)}"
+    }
+  }
+}
+
+fn danger(fatal: Int, marches: Int) -> Text {
+  if fatal == 0 { return "No march would have let the doubles win next turn." }
+  if fatal == marches { return "No march could stop the doubles from winning." }
+  "Of his {marches} marches, {fatal} would have let the doubles win next turn."
+}
+
+fn mood(hope: F64) -> Str {
+  if hope == 1.0 { return "He can already taste the peaches." }
+  if hope == 0.0 { return "He sees no way out." }
+  if hope >= 0.5 { "He likes his chances." } else { "He isn't laughing yet." }
 }

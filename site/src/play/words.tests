@@ -1,4 +1,6 @@
 import ../rules/position { arranged, move_of }
+import ../search/heaven
+import ../search/monkey
 
 test "each of the Monkey King's moves is told with its strengths" {
   board = arranged([("h1", 1), ("h3", 2), ("h6", 5), ("g2", 4)]).board
@@ -14,4 +16,12 @@ test "one march can capture two bodies" {
   before = arranged([("h3", 1), ("h4", 2), ("a3", 9)], marched: [("c3", "i4")], turn: :heaven)
   told = retell(Turn { before, move: move_of(:march, "i4", "i3") })
   expect told == "A guard marches from i4 to i3. Heaven captures 1 at h3 and 2 at h4!"
+}
+
+test "each search reports its own figures" {
+  move = move_of(:march, "c3", "b2")
+  expect explain(:of_heaven(heaven.Verdict { move, marches: 30, fatal: 2, positions: 4500 }))
+    == "He weighed 4,500 positions, line by line. Of his 30 marches, 2 would have let the doubles win next turn."
+  expect explain(:of_monkey(monkey.Verdict { move, choices: 54, daydreams: 12, hope: 0.7 }))
+    == "He daydreamed 12 futures to choose among 54 moves. He likes his chances."
 }
