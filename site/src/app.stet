@@ -1,25 +1,46 @@
 import icons { Icon }
+import widgets/shortcuts { Command }
 import widgets/tooltips
+import ./game
 import ./views/banner { Banner }
 import ./views/new_duel { NewDuel }
 import ./views/chronicle { Chronicle }
+import ./views/controls { Controls }
 import ./views/tally { Tally }
 import ./views/thoughts { Thoughts }
 import ./views/orders { Orders }
 import ./views/stage { Stage }
 
 type Sheet = new_duel
+type Shortcut = undo | hint | put_down
+
+const commands = [
+  Command { id: Shortcut.undo, label: "Undo", keys: "u" },
+  Command { id: Shortcut.hint, label: "Hint", keys: "h" },
+  Command { id: Shortcut.put_down, label: "Put the piece down", keys: "escape" },
+]
 
 var sheet: Sheet? = none
+var listener = shortcuts.Listener()
+
+fn press(event: KeyEvent) {
+  shortcut = @listener.press(event, commands) else return
+  match shortcut {
+    :undo => game.take_back()
+    :hint => game.find_hint()
+    :put_down => game.pick(none)
+  }
+}
 
 view Page() {
-  <div class="page dark">
+  <div class="page dark" on.keydown={press(event)}>
     <Masthead/>
     <main>
       <Stage/>
       <div class="sidebar">
         <Banner/>
         <Orders/>
+        <Controls/>
         <Tally/>
         <Thoughts/>
         <Chronicle/>

@@ -19,12 +19,15 @@ pub live now = @current.position
 pub live ending = @now.ending()
 pub live looming = threats.looming_win(@now)
 pub live is_persons_turn = @ending is none and plays(@setup.seat, @now.turn)
+pub live can_take_back = @current.can_take_back(@setup.seat)
+pub var is_paused = false
 
 // This is none unless the board got as it is by a move, so that nothing else is animated.
 pub var just_played: Turn? = none
 pub var last_verdict: Verdict? = none
 
 var clicked: Cell? = none
+pub var hint: Move? = none
 
 // How much to split off. If it's none, a move sends the most that can get there.
 pub var portion: Int? = none
@@ -54,12 +57,17 @@ pub fn click(cell: Cell) {
 pub fn pick(cell: Cell?) {
   @clicked = cell
   @portion = none
+  @hint = none
 }
 
-pub fn set_portion(amount: Int?) { @portion = amount }
+pub fn set_portion(amount: Int?) {
+  @portion = amount
+  @hint = none
+}
 
 pub fn play(move: Move) {
   if not @current.play(move) { return }
+  find_hint.stop()
   @just_played = @current.turns.last()
   pick(none)
 }
@@ -67,6 +75,20 @@ pub fn play(move: Move) {
 pub fn start(chosen: Setup) {
   @setup = chosen
   @current = Duel(opening)
+  @is_paused = false
+  forget_last_move()
+}
+
+pub fn take_back() {
+  if not @can_take_back { return }
+  @current.take_back(@setup.seat)
+  forget_last_move()
+}
+
+pub fn toggle_pause() { @is_paused = not @is_paused }
+
+fn forget_last_move() {
+  find_hint.stop()
   @just_played = none
   @last_verdict = none
   pick(none)
@@ -75,13 +97,23 @@ pub fn start(chosen: Setup) {
 // This starts over whenever the duel changes, so a move is never made on a board it wasn't meant
 // for.
 task play_for_computer {
-  run while @ending is none and not @is_persons_turn
+  run while @ending is none and not @is_persons_turn and not @is_paused
   restart on @current, @setup
 
   await sleep(pause)
   verdict = await consult(@now, @setup.level)
   @last_verdict = verdict
   play(verdict.move())
+}
+
+pub action find_hint() {
+  skip if running
+
+  if not @is_persons_turn { return }
+  move = (await consult(@now, :hard)).move()
+  pick(move.from)
+  if move.kind is :split(part) { @portion = part }
+  @hint = move
 }
 
 fn consult(take position: Position, level: Level) -> Verdict {

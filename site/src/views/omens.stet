@@ -19,6 +19,9 @@ pub view Omens() {
     if game.picked is some(cell) {
       <polygon class="halo" transform={place(cell)} points={hexagon}/>
     }
+    if game.hint is some(move) {
+      <polygon class="hint" transform={place(move.to)} points={hexagon}/>
+    }
     for cell in @board.bodies() {
       for other in @board.in_sight(cell) {
         if cell < other { <Thread from={cell} to={other}/> }

@@ -1,6 +1,7 @@
 // The controls for the piece that's picked: how much to send, and whom to merge with.
 import ../game
 import ../play/offers { Offer }
+import ../play/words
 import ../rules/hex
 
 pub view Orders() {
@@ -50,6 +51,7 @@ view Portions(strength: Int) {
 
 fn prompt(strength: Int) -> Text {
   if not game.is_persons_turn { return "" }
+  if game.hint is some(move) { return "Hint: {words.describe(game.now.board, move)}." }
   if game.picked is none {
     return if game.now.turn == :monkey {
       "Pick a monkey to move, split or merge."

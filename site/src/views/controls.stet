@@ -1,0 +1,34 @@
+// The buttons that act on the duel as a whole.
+import icons { Icon }
+import ../game
+
+pub view Controls() {
+  <div class="row">
+    if game.ending is not none {
+      <button class="primary" on.click={game.start(game.setup)}>"Play again"</button>
+    }
+    if game.setup.seat != :neither {
+      <button
+        data-tip="Take back your last move"
+        data-tip-keys="U"
+        disabled={not game.can_take_back}
+        on.click={game.take_back()}
+      >
+        <Icon name={icons.undo_2}/>"Undo"
+      </button>
+      <button
+        data-tip="Ask for a good move"
+        data-tip-keys="H"
+        disabled={not game.is_persons_turn}
+        aria-busy={game.find_hint.running}
+        on.click={game.find_hint()}
+      >
+        <Icon name={icons.lightbulb}/>"Hint"
+      </button>
+    } else if game.ending is none {
+      <button on.click={game.toggle_pause()}>
+        if game.is_paused { "Resume" } else { "Pause" }
+      </button>
+    }
+  </div>
+}

@@ -1,0 +1,61 @@
+import test_tabs { css, open_tab, wait }
+import ../reading { bodies, cells_with, click_cells, moves_made, open_duel }
+
+with test_tabs
+
+test "Undo takes back a move with its answer, whether or not that has come yet" {
+  tab = open_tab("/")
+  expect tab.is_disabled("Undo")
+  click_cells(tab, "h3 g3")
+  wait(each(0ms, 705ms, 2s))
+  tab.click("Undo")
+  wait(2s)
+  expect bodies(tab) == "h3=12" and moves_made(tab) == 1
+  expect tab.texts(css(".figure")) == ["0 of 8", "12 free, 0 captured", "19 moves left"]
+  expect tab.count(css(".thoughts, .sliding, .finale")) == 0
+  tab.press("u")
+  tab.press("u")
+  expect bodies(tab) == "i3=12" and tab.is_disabled("Undo")
+}
+
+test "a hint picks the piece and points at the cell, but leaves the move to be made" {
+  tab = open_duel()
+  click_cells(tab, "h3 f5 g4 h4")
+  tab.click("Hint")
+  wait(1s)
+  expect tab.is_visible("Hint: 9 at h3 merges into f5, making 12.")
+  expect (cells_with(tab, ".halo"), cells_with(tab, ".hint"), moves_made(tab)) == ("h3", "f5", 3)
+  tab.press("escape")
+  expect tab.count(css(".halo, .hint")) == 0
+}
+
+test "a hint that's overtaken by a move never shows" {
+  tab = open_duel()
+  click_cells(tab, "h3 f5 g4 h4 f5")
+  tab.press("h")
+  click_cells(tab, "e5")
+  wait(1s)
+  expect tab.count(css(".halo, .hint")) == 0
+}
+
+test "Play again starts the same kind of duel" {
+  tab = open_duel()
+  click_cells(tab, "h3 g3 g4 h3")
+  tab.click("Play again")
+  expect bodies(tab) == "i3=12" and tab.is_visible("The Monkey King to move")
+}
+
+test "a duel that's watched can be paused, and the next one isn't" {
+  tab = open_duel(seat: "Watch")
+  tab.click("Pause")
+  wait(5s)
+  expect moves_made(tab) == 0 and tab.is_visible("Paused")
+  if each(true, false) {
+    tab.click("Resume")
+  } else {
+    for label in ["New duel", "Command Heaven", "Begin"] { tab.click(label) }
+  }
+
+  wait(1s)
+  expect moves_made(tab) == 1
+}
