@@ -1,0 +1,41 @@
+import ../rules/choices
+import ../rules/position { Side }
+import ../rules/threats
+import ./words
+
+// Whether `side` wins against every defense.
+fn can_force(position: Position, side: Side) -> Bool {
+  if position.ending() is some(ending) { return ending.winner() == side }
+  if threats.winning_move(position) is not none { return side == :monkey }
+  if position.turn == :monkey and position.incense == 1 { return side == :heaven }
+  options = choices.all(position)
+  if position.turn == side {
+    options.any(move => can_force(position.following(move), side))
+  } else {
+    options.all(move => can_force(position.following(move), side))
+  }
+}
+
+fn solutions(trial: Trial) -> List<Text> {
+  start = trial.start()
+  winners = choices.all(start).filter(move => can_force(start.following(move), start.turn))
+  winners.map(move => words.describe(start.board, move))
+}
+
+test "each trial can be won, and only by what it teaches" {
+  set_time_limit(120s)
+  expect solutions(:eyes) == ["7 at e9 merges into e5, making 8"]
+  expect solutions(:shake) == ["2 at e5 gathers 3 doubles, making 8"]
+  expect solutions(:cloud) == ["1 leaps from h5 to f5", "1 leaps from h5 to e5"]
+  expect solutions(:pluck) == ["7 at h2 splits off 3 to f4"]
+  expect solutions(:gate)
+    == ["c4 to c5", "c6 to c5", "c6 to b5", "d6 to c5"].map(way => "A guard marches from {way}")
+  expect solutions(:nets) == ["A guard marches from h2 to g3"]
+  expect solutions(:staff) == ["6 at h1 pushes into g2"]
+  expect solutions(:feast) == ["A guard marches from f6 to g6"]
+}
+
+test "no trial starts with a body already surrounded" {
+  board = each(Trial.all).start().board
+  expect not board.bodies().any(cell => board.is_surrounded(cell))
+}
