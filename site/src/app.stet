@@ -3,6 +3,7 @@ import widgets/shortcuts { Command }
 import widgets/tooltips
 import ./game
 import ./views/banner { Banner }
+import ./views/lessons { Lesson, TrialList }
 import ./views/new_duel { NewDuel }
 import ./views/chronicle { Chronicle }
 import ./views/controls { Controls }
@@ -11,7 +12,7 @@ import ./views/thoughts { Thoughts }
 import ./views/orders { Orders }
 import ./views/stage { Stage }
 
-type Sheet = new_duel
+type Sheet = new_duel | trials
 type Shortcut = undo | hint | put_down
 
 const commands = [
@@ -38,6 +39,7 @@ view Page() {
     <main>
       <Stage/>
       <div class="sidebar">
+        if game.trial is some(trial) { <Lesson trial={trial}/> }
         <Banner/>
         <Orders/>
         <Controls/>
@@ -47,6 +49,7 @@ view Page() {
       </div>
     </main>
     if @sheet == :new_duel { <NewDuel on.close={@sheet = none}/> }
+    if @sheet == :trials { <TrialList on.close={@sheet = none}/> }
     <tooltips.Tooltips/>
   </div>
 }
@@ -58,6 +61,9 @@ view Masthead() {
       <p>"Split into doubles, slip past twelve guards, and gather 8 strength among the peaches."</p>
     </hgroup>
     <div class="row">
+      <button on.click={@sheet = :trials}>
+        <Icon name={icons.graduation_cap}/>"Learn by trials"
+      </button>
       <button on.click={@sheet = :new_duel}><Icon name={icons.swords}/>"New duel"</button>
     </div>
   </header>

@@ -1,20 +1,26 @@
 // The duel that's on the page, and the move that's being put together.
 import worker
-import ./play/duel { Duel, Seat, Turn, plays }
+import ./play/duel { Duel, Turn, plays }
 import ./play/offers
+import ./play/session { Attempt, Session, Setup }
+import ./play/trials { Trial }
 import ./rules/hex { Cell }
 import ./rules/moves { Move }
-import ./rules/position { Position, opening }
+import ./rules/position { Position }
 import ./rules/threats
 import ./search/rival { Level, Verdict }
 
 // The computer waits this long before it thinks, so that the last move can be seen.
 const pause = 700ms
 
-pub data Setup { seat: Seat = :monkey, level: Level = :easy }
+var session = Session(Setup {})
+pub var passed: List<Trial> = []
 
-pub var setup = Setup {}
-pub var current = Duel(opening)
+pub live trial = @session.attempt?.trial
+pub live is_trial_won = @session.trial_won() is not none
+pub live chosen_setup = @session.chosen
+pub live setup = @session.setup()
+pub live current = @session.current()
 pub live now = @current.position
 pub live ending = @now.ending()
 pub live looming = threats.looming_win(@now)
@@ -66,31 +72,41 @@ pub fn set_portion(amount: Int?) {
 }
 
 pub fn play(move: Move) {
-  if not @current.play(move) { return }
+  if not @session.play(move) { return }
+  if @session.trial_won() is some(trial) and not @passed.has(trial) { @passed.push(trial) }
   find_hint.stop()
   @just_played = @current.turns.last()
   pick(none)
 }
 
 pub fn start(chosen: Setup) {
-  @setup = chosen
-  @current = Duel(opening)
-  @is_paused = false
-  forget_last_move()
+  @session = Session(chosen)
+  start_afresh()
+}
+
+pub fn begin_trial(trial: Trial) {
+  @session.attempt = Attempt { trial, duel: Duel(trial.start()) }
+  start_afresh()
+}
+
+pub fn leave_trial() {
+  @session.attempt = none
+  start_afresh()
 }
 
 pub fn take_back() {
   if not @can_take_back { return }
-  @current.take_back(@setup.seat)
-  forget_last_move()
+  @session.take_back()
+  start_afresh()
 }
 
 pub fn toggle_pause() { @is_paused = not @is_paused }
 
-fn forget_last_move() {
+fn start_afresh() {
   find_hint.stop()
   @just_played = none
   @last_verdict = none
+  @is_paused = false
   pick(none)
 }
 

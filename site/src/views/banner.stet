@@ -24,6 +24,11 @@ fn headline() -> Text {
 
 fn news() -> Text {
   if game.ending is some(ending) { return epitaph(ending) }
+  if game.trial is not none and game.current.turns.is_empty() {
+    count = game.now.incense.with_noun("move", "moves")
+    return if game.now.turn == :monkey { "Win in {count}." } else { "Hold him off for {count}." }
+  }
+
   if game.looming is some(win) {
     lead = if game.now.turn == :monkey { "can win now" } else { "threatens to win" }
     return "The Monkey King {lead} at {hex.name(win.to)}!"

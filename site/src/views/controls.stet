@@ -4,9 +4,7 @@ import ../game
 
 pub view Controls() {
   <div class="row">
-    if game.ending is not none {
-      <button class="primary" on.click={game.start(game.setup)}>"Play again"</button>
-    }
+    if game.ending is not none { <Onward/> }
     if game.setup.seat != :neither {
       <button
         data-tip="Take back your last move"
@@ -31,4 +29,23 @@ pub view Controls() {
       </button>
     }
   </div>
+}
+
+view Onward() {
+  match game.trial {
+    none => <button class="primary" on.click={game.start(game.setup)}>"Play again"</button>
+    some(trial) if not game.is_trial_won => <button
+      class="primary"
+      on.click={game.begin_trial(trial)}
+    >
+      "Try again"
+    </button>
+    some(trial) => {
+      if trial.next() is some(next) {
+        <button class="primary" on.click={game.begin_trial(next)}>"Next trial"</button>
+      } else {
+        <button class="primary" on.click={game.leave_trial()}>"On to the duel"</button>
+      }
+    }
+  }
 }

@@ -1,13 +1,14 @@
 // The dialog that starts a duel. Nothing changes until its form is sent.
 import widgets/dialog
-import ../game { Setup }
+import ../game
 import ../play/duel { Seat, plays }
+import ../play/session { Setup }
 import ../search/rival { Level }
 import ./figures { Portrait }
 
 pub view NewDuel(on.close) {
-  var seat = game.setup.seat
-  var level = game.setup.level
+  var seat = game.chosen_setup.seat
+  var level = game.chosen_setup.level
 
   fn begin() {
     game.start(Setup { seat: @seat, level: @level })

@@ -1,0 +1,52 @@
+import test_tabs { BrowserTab, css, open_tab, wait }
+import ../reading { banner, bodies, click_cells, moves_made, open_duel }
+
+with test_tabs
+
+pub fn open_trial(tab: BrowserTab, title: Str) {
+  tab.click("Learn by trials")
+  tab.click(css(".title", text: title))
+}
+
+test "a trial that's won is marked as passed, and leads to the next" {
+  tab = open_tab("/")
+  open_trial(tab, "Fiery Eyes")
+  expect banner(tab) == "Your move: Win in 1 move."
+  click_cells(tab, "e9")
+  tab.click("Merge into e5 (8)")
+  tab.click("Next trial")
+  expect tab.is_visible("Trial 2: A Shake of the Body")
+  tab.click("Learn by trials")
+  expect tab.texts(css("button:has(.passed) .title")) == ["Fiery Eyes"]
+}
+
+test "a trial that's lost isn't passed, and can be tried again" {
+  tab = open_tab("/")
+  open_trial(tab, "Bar the Gate")
+  expect banner(tab) == "Your move: Hold him off for 1 move."
+  click_cells(tab, "g4 h4")
+  wait(2s)
+  expect tab.is_visible("The Monkey King wins") and not tab.is_visible("Next trial")
+  tab.click("Try again")
+  expect bodies(tab) == "a5=7 e5=1 i3=4"
+  tab.click("Learn by trials")
+  expect tab.count(css(".passed")) == 0
+}
+
+test "the duel waits while trials are played" {
+  tab = open_duel()
+  click_cells(tab, "h3 f5")
+  open_trial(tab, "Fiery Eyes")
+  open_trial(tab, "Pluck a Hair")
+  click_cells(tab, "h2 f4")
+  tab.click("Back to the duel")
+  wait(2s)
+  expect bodies(tab) == "f5=3 h3=9" and moves_made(tab) == 2 and tab.is_visible("Heaven to move")
+}
+
+test "a new duel ends a trial" {
+  tab = open_tab("/")
+  open_trial(tab, "Bar the Gate")
+  for label in ["New duel", "Begin"] { tab.click(label) }
+  expect bodies(tab) == "i3=12" and tab.count(css(".lesson")) == 0 and tab.is_visible("Your move")
+}
