@@ -1,8 +1,9 @@
 // The duel that's on the page, and the move that's being put together.
+import storage
 import worker
 import ./play/duel { Duel, Turn, plays }
 import ./play/offers
-import ./play/session { Attempt, Session, Setup }
+import ./play/session { Attempt, Saved, Session, Setup }
 import ./play/trials { Trial }
 import ./rules/hex { Cell }
 import ./rules/moves { Move }
@@ -13,8 +14,12 @@ import ./search/rival { Level, Verdict }
 // The computer waits this long before it thinks, so that the last move can be seen.
 const pause = 700ms
 
-var session = Session(Setup {})
-pub var passed: List<Trial> = []
+live saved_duel = storage.slot("duel", Saved {})
+live saved_passes = storage.slot("passed", List<Trial>())
+
+// Each tab plays its own duel, and the one that changed last comes back after a reload.
+var session = @saved_duel.value.restore()
+pub live passed = @saved_passes.value
 
 pub live trial = @session.attempt?.trial
 pub live is_trial_won = @session.trial_won() is not none
@@ -73,7 +78,7 @@ pub fn set_portion(amount: Int?) {
 
 pub fn play(move: Move) {
   if not @session.play(move) { return }
-  if @session.trial_won() is some(trial) and not @passed.has(trial) { @passed.push(trial) }
+  save()
   find_hint.stop()
   @just_played = @current.turns.last()
   pick(none)
@@ -81,6 +86,7 @@ pub fn play(move: Move) {
 
 pub fn start(chosen: Setup) {
   @session = Session(chosen)
+  save()
   start_afresh()
 }
 
@@ -97,10 +103,17 @@ pub fn leave_trial() {
 pub fn take_back() {
   if not @can_take_back { return }
   @session.take_back()
+  save()
   start_afresh()
 }
 
 pub fn toggle_pause() { @is_paused = not @is_paused }
+
+fn save() {
+  if @trial is none { @saved_duel.set(@session.to_saved()) }
+  won = @session.trial_won() else return
+  @saved_passes.change(it => if not it.has(won) { it.push(won) })
+}
 
 fn start_afresh() {
   find_hint.stop()

@@ -84,3 +84,35 @@ test "Heaven says how many marches would have opened a winning merge, and makes 
   expect tab.has_text(css(".thoughts"), "Of his 28 marches, 1 would have let the doubles win")
   expect tab.count(css(".decisive")) == 0
 }
+
+test "a reload keeps the duel, its players and what was undone" {
+  tab = open_duel()
+  click_cells(tab, "h3 f5 c3 b2")
+  tab.reload()
+  expect moves_made(tab) == 3
+  tab.click("Undo")
+  tab.reload()
+  wait(2s)
+  expect bodies(tab) == "f5=3 h3=9" and moves_made(tab) == 2 and tab.is_visible("Heaven to move")
+  for label in ["New duel", "Begin"] { tab.click(label) }
+  tab.reload()
+  expect moves_made(tab) == 0
+}
+
+test "the computer still answers if the page is reloaded while it thinks" {
+  tab = open_tab("/")
+  click_cells(tab, "h3 f5")
+  tab.reload()
+  wait(2s)
+  expect moves_made(tab) == 3
+}
+
+test "a saved duel that's been tampered with can't conjure strength" {
+  tab = open_duel()
+  click_cells(tab, "h3 f5 c3 b2")
+  saved = tab.stored(:local, "duel") else panic("the duel was saved")
+  (amount, left) = each(("9", "h3=12"), ("0", "i3=12"), ("0.5", "i3=12"))
+  tab.store(:local, "duel", saved.replace(`"split":3`, `"split":` + amount))
+  tab.reload()
+  expect bodies(tab) == left
+}

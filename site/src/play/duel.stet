@@ -1,4 +1,5 @@
 // A duel as the turns that have been played, so that it can be retold and taken back.
+import json { Json }
 import ../rules/hex { Cell }
 import ../rules/moves { Move }
 import ../rules/position { Position, Side }
@@ -8,6 +9,7 @@ pub data Travel { from: Cell, to: Cell }
 
 // Which sides people play. The computer plays the rest.
 pub type Seat = monkey | heaven | both | neither
+Seat is Json
 
 pub type Duel { pub readonly position: Position, pub readonly turns: List<Turn> = [] }
 

@@ -1,4 +1,5 @@
 // All that's being played: a full duel, and perhaps a trial that has interrupted it.
+import json { Json }
 import ../rules/moves { Move }
 import ../rules/position { opening }
 import ../search/rival { Level }
@@ -35,4 +36,24 @@ pub fn Session.take_back(edit self) {
   } else {
     @full_duel.take_back(seat)
   }
+}
+
+// A duel is saved as its moves, so no saved text can put a position on the board that the rules
+// couldn't reach.
+pub data Saved { setup: Setup = Setup {}, moves: List<Move> = [] }
+Saved is Json
+Setup is Json
+
+pub fn Session.to_saved(self) -> Saved {
+  Saved { setup: @chosen, moves: @full_duel.turns.map(turn => turn.move) }
+}
+
+// Replays the moves as far as they're allowed.
+pub fn Saved.restore(self) -> Session {
+  var restored = Session(@setup)
+  for move in @moves {
+    if not restored.play(move) { break }
+  }
+
+  restored
 }

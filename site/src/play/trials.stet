@@ -1,4 +1,5 @@
 // Short puzzles, which teach the rules one at a time.
+import json { Json }
 import ../rules/picture
 import ../rules/position { Position }
 
@@ -12,6 +13,8 @@ pub table Trial | title: Str {
   staff         | "The Iron Staff"
   feast         | "The Queen Mother's Feast"
 }
+
+Trial is Json
 
 pub fn Trial.next(self) -> Trial? { Trial.all.get(Int(self) + 1) }
 

@@ -1,4 +1,5 @@
 // The six kinds of move: when each is allowed, and what it does to the board.
+import json { Json }
 import ./board { Board, Strength }
 import ./hex { Cell }
 
@@ -9,6 +10,9 @@ pub type Kind = leap | split(Strength) | merge | gather | push | march
 
 // A body that gathers stays where it is, so then `from` and `to` are the same.
 pub data Move { kind: Kind, from: Cell, to: Cell }
+
+Kind is Json
+Move is Json
 
 // How far this much strength can leap, or be thrown as a new double.
 pub table reach(strength: Int) -> Int {

@@ -1,4 +1,5 @@
 // The computer's players, of which each side has three.
+import json { Json }
 import ../rules/moves { Move }
 import ../rules/position { Position, Side }
 import ./heaven
@@ -10,6 +11,8 @@ pub table Level | label: Str | commander: Str | depth: Int | whim: Int | king: S
   fair | "Fair" | "Prince Nezha"  | 2 | 20 | "Sun Wukong"   | 200
   hard | "Hard" | "Erlang Shen"   | 4 | 6  | "Great Sage"   | 3000
 }
+
+Level is Json
 
 pub type Verdict = of_heaven(heaven.Verdict) | of_monkey(monkey.Verdict)
 

@@ -50,3 +50,18 @@ test "a new duel ends a trial" {
   for label in ["New duel", "Begin"] { tab.click(label) }
   expect bodies(tab) == "i3=12" and tab.count(css(".lesson")) == 0 and tab.is_visible("Your move")
 }
+
+test "trials that are passed in two tabs at once are all kept, and so is the duel" {
+  (first, second) = (open_tab("/"), open_tab("/"))
+  click_cells(first, "h3")
+  open_trial(first, "Bar the Gate")
+  open_trial(second, "Nets Above, Snares Below")
+  click_cells(first, "c6 c5")
+  click_cells(second, "h2 g3")
+  wait(2s)
+  second.click("Back to the duel")
+  second.reload()
+  expect bodies(second) == "h3=12"
+  second.click("Learn by trials")
+  expect second.texts(css("button:has(.passed) .numeral")) == ["5", "6"]
+}
