@@ -10,9 +10,10 @@ import ./views/controls { Controls }
 import ./views/tally { Tally }
 import ./views/thoughts { Thoughts }
 import ./views/orders { Orders }
+import ./views/rulebook { Rulebook }
 import ./views/stage { Stage }
 
-type Sheet = new_duel | trials
+type Sheet = new_duel | trials | rules
 type Shortcut = undo | hint | put_down
 
 const commands = [
@@ -50,6 +51,9 @@ view Page() {
     </main>
     if @sheet == :new_duel { <NewDuel on.close={@sheet = none}/> }
     if @sheet == :trials { <TrialList on.close={@sheet = none}/> }
+    if @sheet == :rules {
+      <Rulebook on.close={@sheet = none}><shortcuts.Sheet commands={commands}/></Rulebook>
+    }
     <tooltips.Tooltips/>
   </div>
 }
@@ -61,6 +65,7 @@ view Masthead() {
       <p>"Split into doubles, slip past twelve guards, and gather 8 strength among the peaches."</p>
     </hgroup>
     <div class="row">
+      <button on.click={@sheet = :rules}><Icon name={icons.scroll_text}/>"Rules"</button>
       <button on.click={@sheet = :trials}>
         <Icon name={icons.graduation_cap}/>"Learn by trials"
       </button>

@@ -75,3 +75,14 @@ test "the tally and the chronicle follow a duel with a capture in it" {
     "12 at i3 splits off 3 to i1.",
   ]
 }
+
+test "the rules open and close, and the duel's keys do nothing meanwhile" {
+  tab = open_duel()
+  click_cells(tab, "h3")
+  tab.click("Rules")
+  expect tab.texts(css(".rules strong"))
+    == ["Leap.", "Split.", "Merge.", "Push.", "Surround.", "Win."]
+  tab.press("u")
+  if each(true, false) { tab.click("Got it") } else { tab.press("escape") }
+  expect tab.count(css("dialog")) == 0 and bodies(tab) == "h3=12"
+}
