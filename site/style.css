@@ -28,8 +28,9 @@ body {
   --card: #16234a;
   --popover: #16234a;
   --muted: #1d2d5c;
+  --muted-foreground: #aab7d8;
   --accent: #263b74;
-  --secondary: #1d2d5c;
+  --secondary: #2f4585;
   --border: #31447a;
 
   max-width: 86rem;

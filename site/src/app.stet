@@ -42,8 +42,8 @@ view Page() {
       <div class="sidebar">
         if game.trial is some(trial) { <Lesson trial={trial}/> }
         <Banner/>
-        <Orders/>
         <Controls/>
+        if game.ending is none and game.setup.seat != :neither { <Orders/> }
         <Tally/>
         <Thoughts/>
         <Chronicle/>

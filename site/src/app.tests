@@ -86,3 +86,12 @@ test "the rules open and close, and the duel's keys do nothing meanwhile" {
   if each(true, false) { tab.click("Got it") } else { tab.press("escape") }
   expect tab.count(css("dialog")) == 0 and bodies(tab) == "h3=12"
 }
+
+test "the page fits a small phone" {
+  set_time_limit(120s)
+  tab = open_tab("/")
+  tab.resize(340, 700)
+  expect not tab.overflows_horizontally(css("html"))
+  tab.click("Rules")
+  expect not tab.overflows_horizontally(css("dialog"))
+}

@@ -4,7 +4,7 @@
 .usable, .tag { cursor: pointer }
 
 @media (hover: hover) {
-  .usable:hover > polygon { fill: #ffffff1f }
+  .usable:hover > polygon { stroke: #ffffffaa }
   .tag:hover { color: white }
 }
 
@@ -15,11 +15,11 @@
 .marker { pointer-events: none }
 .marker circle { fill: currentColor; stroke: var(--night); stroke-width: 2 }
 .marker path { fill: none; stroke: var(--night); stroke-width: 2.6; stroke-linecap: round }
-.marker text { fill: var(--night); font-size: 20px }
+.marker text { fill: var(--night); font-size: 19px }
 .part > circle { fill: #0d1630dd; stroke: currentColor; stroke-dasharray: 6 4 }
 .part text { fill: currentColor }
 
 .tag rect { fill: currentColor; stroke: var(--night); stroke-width: 2 }
-.tag text { fill: var(--night); font-size: 12.5px }
+.tag text { fill: var(--night); font-size: 12px }
 
 text { font-weight: 700; text-anchor: middle }

@@ -66,7 +66,7 @@ view Marker(offer: Offer) {
       <circle r="15"/>
       <path d="M-7 0H7M1-6 7 0 1 6" transform="rotate({heading})"/>
     } else {
-      <circle r="19"/>
+      <circle r="17"/>
       <text y="7">"{offer.strength}"</text>
     }
     if offer.outlook is :exposed | :doomed | :fatal {
@@ -86,8 +86,8 @@ view UnionTag(offer: Offer) {
     role="presentation"
     on.click={game.play(offer.move)}
   >
-    <rect x="-35" y="-43" width="70" height="23" rx="11.5"/>
-    <text y="-27">
+    <rect x="-32" y="-30" width="64" height="21" rx="10.5"/>
+    <text y="-15.5">
       "{if offer.move.kind is :gather { "Gather" } else { "Merge" }} {offer.strength}"
     </text>
   </g>

@@ -1,5 +1,6 @@
 .finale { pointer-events: none }
-.net { stroke: #cfe4ff99; stroke-width: 1.5; filter: drop-shadow(0 0 4px var(--frost)) }
+.veil { fill: #101b3d; opacity: 0.65 }
+.net { stroke: #cfe4ff77; stroke-width: 1.5; filter: drop-shadow(0 0 4px var(--frost)) }
 
 @media (prefers-reduced-motion: no-preference) {
   .finale { animation: appear 0.8s 0.7s backwards }

@@ -2,13 +2,13 @@
 import ../rules/hex { Cell }
 import ../rules/position { Position, goal }
 import ./figures { Body, Peach }
-import ./geometry { place, x, y }
+import ./geometry { place, terrace, x, y }
 
 pub view Finale(position: Position) {
   ending = position.ending() else return
 
   <g class="finale" aria-hidden="true">
-    if ending.winner() == :heaven { <Net/> }
+    if ending.winner() == :heaven { <Net/> } else { <polygon class="veil" points={terrace}/> }
     for cell in hex.garden {
       strength = position.board.strength(cell)
       if strength >= goal { <Feast cell={cell} strength={strength}/> }
@@ -27,7 +27,7 @@ view Feast(cell: Cell, strength: Int) {
       for i in 0..12 {
         <g transform="rotate({30 * i})">
           <path d="M0 0-28-228H28Z" fill="url(#glory)"/>
-          <g transform="rotate(15) translate(0 -125) scale(1.2)"><Peach/></g>
+          <g transform="rotate(15) translate(0 -140) scale(1.2)"><Peach/></g>
         </g>
       }
     </g>

@@ -17,6 +17,7 @@ pub view Orders() {
           <button
             class="small"
             class.primary={offer.outlook == :winning}
+            data-tip={words.advise(game.now.board, offer)}
             on.click={game.play(offer.move)}
           >
             {union_label(offer)}
@@ -68,7 +69,7 @@ fn prompt(strength: Int) -> Text {
   match strength {
     0 => "Pick a cell to march to."
     1 => "A single hair can't split, but it leaps three cells."
-    else => "Pick a numbered cell to send that much there, or send less:"
+    else => "Pick a numbered cell, or choose how much to send."
   }
 }
 

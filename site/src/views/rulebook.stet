@@ -16,7 +16,7 @@ pub view Rulebook(on.close, children: view()) {
         "A body leaps in a straight line, over anything. Strength 1 goes up to three cells, and 2 or 3 up to two. Anything heavier steps one."
       </Rule>
       <Rule title="Split" row={[:body(9), :guard, :feasting(3), :peach, :peach]}>
-        "Any body can throw off a double of a whole strength, as far as that double could leap. At least 1 stays behind."
+        "Any body can throw off any whole part of itself as a double, as far as that double could leap. At least 1 stays behind."
       </Rule>
       <Rule title="Merge" row={[:body(2), :thread, :thread, :thread, :body(5)]}>
         "A body can fly into any other that it sees along a clear line. Or it can stand still, and gather all that it sees at once."
@@ -32,7 +32,7 @@ pub view Rulebook(on.close, children: view()) {
       </Rule>
     </div>
     <p class="muted">
-      "On the board, a solid circle moves the whole body and a dashed one splits it. A red mark warns of trouble, and a green one wins or captures. The arrow keys move around the board, and Enter picks a cell."
+      "On the board, a solid circle moves the whole body and a dashed one splits it. Golden threads join doubles that see each other, and red bars show a body's closed sides. A red mark warns of trouble, and a green one wins or captures. The arrow keys move around the board, and Enter picks a cell."
     </p>
     <details><summary>"More keys"</summary>children()</details>
     <footer><button class="primary" on.click={on.close()}>"Got it"</button></footer>

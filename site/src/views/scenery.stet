@@ -1,9 +1,7 @@
 // The parts of the board's picture that never change.
 import ../rules/hex
 import ./figures { Cloud, Peach }
-import ./geometry
-
-const terrace = "-166,-286 166,-286 332,0 166,286 -166,286 -332,0"
+import ./geometry { terrace }
 
 const stars = [
   (-330, -150), (-238, -292), (-345, -280), (335, -120), (225, -290), (338, 150), (-340, 130),

@@ -60,7 +60,7 @@ view Incense(left: Int) {
     <rect class="holder" y="7" width="20" height="14" rx="4"/>
     if left > 0 {
       <g transform="translate({20 + length} 14)">
-        <path class="smoke" d="M0-4C-5-9 6-10 3-15S9-19 8-22"/>
+        <path class="smoke" d="M0-4C-3-9 4-7 5-10S11-10 13-13"/>
         <circle class="ember" r="3.5"/>
       </g>
     }
