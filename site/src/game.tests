@@ -81,7 +81,10 @@ test "Heaven says how many marches would have opened a winning merge, and makes 
   wait(2s)
 
   // The body at h3 blocks two of the ring's 30 marches. Of the rest, g4 to h4 opens his view.
-  expect tab.has_text(css(".thoughts"), "Of his 28 marches, 1 would have let the doubles win")
+  expect tab.has_text(
+    css(".thoughts"),
+    "28 positions, line by line. Of his 28 marches, 1 would have let the doubles win",
+  )
   expect tab.count(css(".decisive")) == 0
 }
 

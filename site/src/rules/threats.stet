@@ -67,6 +67,9 @@ pub fn looming_win(position: Position) -> Move? {
 
 // The bodies that one march could surround.
 pub fn exposed(position: Position) -> List<Cell> {
+  // Heaven gets no answer to the last move of the incense.
+  if position.turn == :monkey and position.incense == 1 { return [] }
+
   heavens_turn = Position { ..position, turn: :heaven }
   outcomes = choices.all(heavens_turn).map(march => heavens_turn.following(march))
   position.board.bodies().filter(cell => outcomes.any(next => not next.board.has_body(cell)))

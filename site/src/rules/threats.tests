@@ -37,4 +37,5 @@ test "a body is exposed if one march would close its last side" {
   // The guard at e3 can corner e1, and the one at i4 can get behind h3.
   position = arranged([("e1", 2), ("h3", 4), ("e5", 1), ("a3", 5)], marched: [("c3", "i4")])
   expect names(exposed(position)) == "e1 h3"
+  expect exposed(Position { ..position, incense: 1 }).is_empty()
 }

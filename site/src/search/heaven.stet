@@ -29,14 +29,10 @@ pub fn choose(position: Position, skill: Skill, seed: Int) -> Verdict? {
 
   // However careless the commander, he only picks among the safe marches while there are any.
   candidates = if safe.is_empty() { marches[..] } else { safe[..] }
-  var search = Search {}
+  fatal = marches.size - safe.size
+  var search = Search { positions: fatal }
   move = candidates[search.best_index(position, candidates, skill, seed)]
-  Verdict {
-    move,
-    marches: marches.size,
-    fatal: marches.size - safe.size,
-    positions: search.positions,
-  }
+  Verdict { move, marches: marches.size, fatal, positions: search.positions }
 }
 
 pub fn is_safe(position: Position, march: Move) -> Bool {
