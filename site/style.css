@@ -58,6 +58,7 @@ main {
 @media (max-width: 56rem) {
   .page { padding-inline: 0.8rem }
   main { grid-template-columns: minmax(0, 1fr); gap: 0.7rem }
+  .masthead .row { gap: 0.25rem }
   .sidebar { display: contents }
   .banner { order: -2 }
   .stage { order: -1; margin-inline: -0.7rem }

@@ -2,6 +2,7 @@ import icons { Icon }
 import widgets/shortcuts { Command }
 import widgets/tooltips
 import ./game
+import ./music
 import ./views/banner { Banner }
 import ./views/lessons { Lesson, TrialList }
 import ./views/new_duel { NewDuel }
@@ -70,6 +71,15 @@ view Masthead() {
         <Icon name={icons.graduation_cap}/>"Learn by trials"
       </button>
       <button on.click={@sheet = :new_duel}><Icon name={icons.swords}/>"New duel"</button>
+      <button
+        class="icon ghost"
+        aria-label="Sound"
+        data-tip="Sound"
+        aria-pressed={music.is_on}
+        on.click={music.toggle()}
+      >
+        <Icon name={if music.is_on { icons.volume_2 } else { icons.volume_x }}/>
+      </button>
     </div>
   </header>
 }

@@ -95,3 +95,11 @@ test "the page fits a small phone" {
   tab.click("Rules")
   expect not tab.overflows_horizontally(css("dialog"))
 }
+
+test "the sound is off until it's asked for, and the duel goes on with it" {
+  tab = open_duel()
+  expect tab.attribute("Sound", "aria-pressed") == "false"
+  tab.click("Sound")
+  click_cells(tab, "h3 g3 g4 h3")
+  expect tab.attribute("Sound", "aria-pressed") == "true" and tab.is_visible("Heaven wins")
+}
