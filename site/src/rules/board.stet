@@ -85,7 +85,7 @@ pub fn Board.is_surrounded(self, cell: Cell) -> Bool {
   hex.directions.all(side => @is_closed(cell, side))
 }
 
-fn Board.is_caught(self, cell: Cell) -> Bool { @has_body(cell) and @is_surrounded(cell) }
+pub fn Board.is_caught(self, cell: Cell) -> Bool { @has_body(cell) and @is_surrounded(cell) }
 
 // Moves some or all of a body's strength to an empty cell, or into another body.
 pub fn Board.transfer(edit self, from: Cell, to: Cell, amount: Int) {

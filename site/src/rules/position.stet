@@ -57,6 +57,9 @@ pub fn Position.allows(self, move: Move) -> Bool {
 // This is none for a move that isn't allowed.
 pub fn Position.after(self, move: Move) -> Position? {
   claim (result is not none) == @allows(move)
+  claim if result is some(next) {
+    every cell: hex.Cell { not next.board.is_caught(cell) }
+  }
 
   if not @allows(move) { return none }
   var board = copy @board
