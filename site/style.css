@@ -54,6 +54,9 @@ main {
 .sidebar { display: grid; gap: 0.8rem }
 .sidebar section > h2 { margin: 0 0 0.2rem; color: var(--gold); font-size: 1.05rem }
 
+/* A cell's tooltip lies over its neighbors, and mustn't take their clicks. */
+.tip { pointer-events: none }
+
 /* On a narrow screen the board goes between the status and the rest of the sidebar. */
 @media (max-width: 56rem) {
   .page { padding-inline: 0.8rem }

@@ -4,15 +4,15 @@ import widgets/tooltips
 import ./game
 import ./music
 import ./views/banner { Banner }
-import ./views/lessons { Lesson, TrialList }
-import ./views/new_duel { NewDuel }
 import ./views/chronicle { Chronicle }
 import ./views/controls { Controls }
-import ./views/tally { Tally }
-import ./views/thoughts { Thoughts }
+import ./views/lessons { Lesson, TrialList }
+import ./views/new_duel { NewDuel }
 import ./views/orders { Orders }
 import ./views/rulebook { Rulebook }
 import ./views/stage { Stage }
+import ./views/tally { Tally }
+import ./views/thoughts { Thoughts }
 
 type Sheet = new_duel | trials | rules
 type Shortcut = undo | hint | put_down
@@ -55,7 +55,7 @@ view Page() {
     if @sheet == :rules {
       <Rulebook on.close={@sheet = none}><shortcuts.Sheet commands={commands}/></Rulebook>
     }
-    <tooltips.Tooltips/>
+    <tooltips.Tooltips popup_class="tip"/>
   </div>
 }
 

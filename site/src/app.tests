@@ -103,3 +103,10 @@ test "the sound is off until it's asked for, and the duel goes on with it" {
   click_cells(tab, "h3 g3 g4 h3")
   expect tab.attribute("Sound", "aria-pressed") == "true" and tab.is_visible("Heaven wins")
 }
+
+test "random clicking never breaks the page or loses a guard" {
+  set_time_limit(120s)
+  tab = open_tab("/")
+  tab.run_random_steps(60)
+  expect tab.count(css(".guard")) == 12
+}

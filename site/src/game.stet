@@ -13,6 +13,7 @@ import ./search/rival { Level, Verdict }
 
 // The computer waits this long before it thinks, so that the last move can be seen.
 const pause = 700ms
+const pause_after_capture = 1800ms
 
 live saved_duel = storage.slot("duel", Saved {})
 live saved_passes = storage.slot("passed", List<Trial>())
@@ -129,7 +130,8 @@ task play_for_computer {
   run while @ending is none and not @is_persons_turn and not @is_paused
   restart on @current, @setup
 
-  await sleep(pause)
+  is_after_capture = @just_played is some(turn) and not turn.captives().is_empty()
+  await sleep(if is_after_capture { pause_after_capture } else { pause })
   verdict = await consult(@now, @setup.level)
   @last_verdict = verdict
   play(verdict.move())
