@@ -29,7 +29,10 @@ pub fn choose(position: Position, daydreams: Int, seed: Int) -> Verdict? {
   var rng = random.new(seed), root = Node { hope: 0.5 }
   while root.visits < daydreams and not root.is_settled() { _ = root.visit(position, edit rng) }
 
-  best = try root.branches.max_by(branch => branch.node.rank())
+  // The judge breaks ties, so that he plays on with dignity when every move loses.
+  best = try root.branches.max_by(
+    branch => (branch.node.rank(), judge.score(position.following(branch.move).board))
+  )
   Verdict { move: best.move, choices: count, daydreams: root.visits, hope: best.node.hope }
 }
 

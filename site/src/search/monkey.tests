@@ -29,3 +29,8 @@ test "he has a move that's allowed whenever the duel isn't over" {
     expect is_allowed == (position.ending() is none)
   }
 }
+
+test "with one hopeless move left, he still makes for the garden" {
+  position = Position { ..arranged([("h3", 12)]), incense: 1 }
+  expect choose(position, 50, 1)?.move == move_of(:split(3), "h3", "f5")
+}
