@@ -45,6 +45,7 @@ test "doubles gather into a win, after fair warning" {
   tab = open_duel()
   click_cells(tab, "h3 f5 c3 b2 h3 h4 b2 c3 h4 f4 c3 b2 f4 e5 b2 c3 h4 f4")
   expect banner(tab) == "Heaven to move: The Monkey King threatens to win at e5!"
+  expect (tab.count(css(".thread")), tab.count(css(".decisive"))) == (3, 2)
   click_cells(tab, "c3 b2 e5")
   expect banner(tab) == "The Monkey King to move: The Monkey King can win now at e5!"
   tab.click("Gather all in sight (9)")
@@ -118,4 +119,13 @@ test "a saved duel that's been tampered with can't conjure strength" {
   tab.store(:local, "duel", saved.replace(`"split":3`, `"split":` + amount))
   tab.reload()
   expect bodies(tab) == left
+}
+
+test "the Monkey King searches as hard as his level says" {
+  (level, name, futures) = each(("Easy", "Stone Monkey", 12), ("Fair", "Sun Wukong", 200))
+  tab = open_tab("/")
+  for label in ["New duel", "Command Heaven", level, "Begin"] { tab.click(label) }
+  wait(1s)
+  expect tab.is_visible("What {name} saw")
+  expect tab.has_text(css(".thoughts"), "He daydreamed {futures} futures to choose among 54 moves.")
 }

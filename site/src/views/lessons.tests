@@ -65,3 +65,17 @@ test "trials that are passed in two tabs at once are all kept, and so is the due
   second.click("Learn by trials")
   expect second.texts(css("button:has(.passed) .numeral")) == ["5", "6"]
 }
+
+test "following the hints wins a trial against the computer's defense" {
+  tab = open_tab("/")
+  open_trial(tab, "Pluck a Hair")
+  tab.click("Hint")
+  wait(1s)
+  expect tab.attribute("Send 3", "aria-pressed") == "true"
+  click_cells(tab, "f4")
+  wait(3s)
+  tab.click("Hint")
+  wait(1s)
+  tab.click(css(".unions .primary"))
+  expect tab.is_visible("Next trial")
+}

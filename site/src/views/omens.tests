@@ -20,7 +20,7 @@ test "the last move, a line of sight and a body in danger are all marked" {
   expect cells_with(tab, ".halo") == "i3" and cells_with(tab, ".peril") == ""
   click_cells(tab, "i5")
   expect cells_with(tab, ".trail") == "i3 i5"
-  expect cells_with(tab, ".peril") == "i5"
+  expect cells_with(tab, ".peril") == "i5" and tab.is_visible("One march could surround i5!")
   expect tab.attribute(css(".thread"), "d") == "M0 248L144 248"
   expect tab.count(css(".decisive")) == 0
 }

@@ -8,6 +8,7 @@ test "a push slides the body and the whole row of guards" {
   click_cells(tab, "h3 g3")
   expect cells_with(tab, ".guard:has(.sliding)") == "d2 e3 f3"
   expect cells_with(tab, ".body:has(.sliding)") == "g3=12"
+  expect tab.attribute(css(".body .sliding"), "style") == "--from-x: 36px; --from-y: 62px;"
 }
 
 test "a double is seen flying into the one that it merges with" {
