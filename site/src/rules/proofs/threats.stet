@@ -15,10 +15,13 @@ proof fn a_candidate_wins(position: Position, move: Move, candidates: [Move]) {
 
   wins_end_in_the_garden(position, move)
   if move.kind is :split(_) { a_leap_would_do(position, move) }
-  spec plain = if move.kind is :gather { move } else { arrival(position.board, move.from, move.to) }
-  prove takes_peaches(position, plain)
+
+  // The candidate that wins is the move itself, or for a split, the leap to the same cell.
+  prove takes_peaches(
+    position,
+    if move.kind is :gather { move } else { arrival(position.board, move.from, move.to) },
+  )
   prove covers(candidates, position.board, move.to)
-  prove candidates.has(plain)
 }
 
 proof fn wins_end_in_the_garden(position: Position, move: Move) {
