@@ -22,4 +22,9 @@
 .tag rect { fill: currentColor; stroke: var(--night); stroke-width: 2 }
 .tag text { fill: var(--night); font-size: 12px }
 
+/* A finger that means to pick a double could hit its tag, so it gets the buttons instead. */
+@media (pointer: coarse) {
+  .tag:not(.winning) { display: none }
+}
+
 text { font-weight: 700; text-anchor: middle }
