@@ -1,6 +1,6 @@
 import ../rules/choices { scattered }
 import ../rules/hex { at }
-import ../rules/position { arranged, move_of }
+import ../rules/position { arranged, move_of, opening }
 
 const hopeless = Skill { depth: 1, whim: 15_000 }
 
@@ -42,5 +42,82 @@ test "pruning never changes a position's value" {
     position = scattered(seed, if seed % 2 == 0 { :heaven } else { :monkey })
     var search = Search {}
     expect search.value(position, 2, -unbounded, unbounded) == plain_minimax(position, 2)
+  }
+}
+
+// A position from a random duel, in which Heaven has a real choice to make.
+pub fn midgame(seed: Int) -> Position {
+  var rng = random.new(seed), position = copy opening
+  loop {
+    options = choices.all(position)
+    is_due = position.turn == :heaven and position.incense <= 18 - seed % 6
+    if is_due and options.count(march => is_safe(position, march)) >= 5 { return position }
+    position = if rng.choice(options) is some(move) { position.following(move) } else { opening }
+  }
+}
+
+// Each safe march, with how far a commander who has this whim and seed misjudges it.
+fn misjudged(position: Position, whim: Int, seed: Int) -> List<(Move, Int)> {
+  var rng = random.new(seed)
+  safe = choices.all(position).filter(march => is_safe(position, march))
+  safe.map(march => (march, rng.between(0, whim)))
+}
+
+test "the march that's chosen is minimax's, for the same misjudgments" {
+  set_time_limit(120s)
+  (depth, positions) = each((1, 24), (2, 24), (3, 6))
+  for seed in 0..positions {
+    position = midgame(seed)
+    values =
+      Map.of(choices.all(position), it => (it, plain_minimax(position.following(it), depth - 1)))
+    for whim in [0, 6, 20, 90] {
+      best = misjudged(position, whim, seed).min_by(((march, error)) => values[march] + error)
+      (expected, _) = best else panic("there are safe marches")
+      expect choose(position, Skill { depth, whim }, seed)?.move == expected
+    }
+  }
+}
+
+// Whether the Monkey King can force a score of `target` or more. Plain minimax is too slow four
+// moves deep, but this can stop at the first move that settles the question.
+fn can_force(position: Position, depth: Int, target: Int) -> Bool {
+  if depth <= 0 or position.ending() is not none or threats.winning_move(position) is not none {
+    return plain_minimax(position, 0) >= target
+  }
+
+  if position.turn == :monkey {
+    choices.all(position).any(move => can_force(position.following(move), depth - 1, target))
+  } else {
+    choices.all(position).all(move => can_force(position.following(move), depth - 1, target))
+  }
+}
+
+test "four moves deep, the chosen march has its true value, and no other is better" {
+  set_time_limit(120s)
+  seed = each(0..4)
+  position = midgame(seed)
+  chosen = choose(position, Skill { depth: 4, whim: 6 }, seed)?.move else panic("there are marches")
+  var search = Search {}
+  next = position.following(chosen)
+  value = search.value(next, 3, -unbounded, unbounded)
+  expect can_force(next, 3, value) and not can_force(next, 3, value + 1)
+
+  errors = Map.of(misjudged(position, 6, seed), it => it)
+  for march, error in errors {
+    expect can_force(position.following(march), 3, value + errors[chosen] - error)
+  }
+}
+
+test "a search between two bounds gives the true value, or else the bound that it passes" {
+  depth = each(1, 2)
+  for seed in 0..12 {
+    position = Position { ..midgame(seed), turn: if seed % 2 == 0 { :heaven } else { :monkey } }
+    truth = plain_minimax(position, depth)
+    for (below, above) in [(-9, -1), (-9, 0), (-1, 1), (0, 9), (1, 9)] {
+      var search = Search {}
+      (floor, ceiling) = (truth + below, truth + above)
+      found = search.value(position, depth, floor, ceiling)
+      expect found.clamp(floor, ceiling) == truth.clamp(floor, ceiling)
+    }
   }
 }

@@ -1,6 +1,8 @@
 import random
 import ../rules/choices
+import ../rules/picture
 import ../rules/position { Ending, opening }
+import ../rules/threats
 
 // A side with no level moves at random.
 fn play_out(king: Level?, commander: Level?, seed: Int) -> Ending {
@@ -27,4 +29,65 @@ test "the easiest player of each side beats random moves" {
 test "each side thinks with its own search" {
   expect think(opening, :easy, 1) is some(:of_monkey(_))
   expect think(Position { ..opening, turn: :heaven }, :easy, 1) is some(:of_heaven(_))
+}
+
+test "each level searches with its own depth, whim and number of daydreams" {
+  (level, depth, whim, daydreams) =
+    each((Level.easy, 1, 90, 12), (Level.fair, 2, 20, 200), (Level.hard, 4, 6, 3000))
+  for seed in 0..3 {
+    position = heaven.midgame(seed)
+    expected = heaven.choose(position, heaven.Skill { depth, whim }, seed)
+    expect think(position, level, seed) is some(:of_heaven(verdict)) and verdict == expected
+  }
+
+  expect think(opening, level, 1) is some(:of_monkey(dreamed)) and dreamed.daydreams == daydreams
+}
+
+// Whether the Monkey King wins within this many of his own moves, against every defense.
+fn wins_within(position: Position, count: Int) -> Bool {
+  if position.ending() is some(ending) { return ending == :peaches_taken }
+  if position.turn == :heaven {
+    return choices.all(position).all(march => wins_within(position.following(march), count))
+  }
+
+  if threats.winning_move(position) is not none { return true }
+  count > 1 and choices.all(position).any(move => wins_within(position.following(move), count - 1))
+}
+
+// Of the 36 marches that stop a win at once, just one stops a win in two.
+const two_from_the_feast = picture.read("""
+        . . . . .
+       . . . . . .
+      . . G G G . .
+     . . G . . G . .
+    . G . . 2 . . . .
+     . . G 3 1 G . G
+      . G G . . . .
+       . 4 . . . .
+        . . . . G
+    """)
+
+// Of the 35 marches that stop a win in two, just one stops a win in three.
+const three_from_the_feast = picture.read("""
+        . . . . .
+       . . . . . .
+      . G . G G G .
+     . G . . . G . .
+    . G . . . . . . .
+     1 . G 3 2 G 1 .
+      . . G G . G .
+       . . 2 3 . .
+        . . . . .
+    """)
+
+test "each commander sees a win coming one move sooner than the one below him" {
+  (board, count, stronger, weaker) = each(
+    (two_from_the_feast, 2, Level.fair, Level.easy),
+    (three_from_the_feast, 3, Level.hard, Level.fair),
+  )
+  position = Position { board, turn: :heaven, incense: 10 }
+  for level in [stronger, weaker] {
+    march = think(position, level, 1)?.move() else panic("there are marches")
+    expect wins_within(position.following(march), count) == (level == weaker)
+  }
 }
