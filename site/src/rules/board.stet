@@ -49,13 +49,34 @@ pub fn Board.bodies(self) -> List<Cell> {
 
 // The body that can be seen from a cell in one direction, across nothing but empty cells.
 pub fn Board.sighted(self, from: Cell, direction: Direction) -> Cell? {
+  spec line = hex.ray(from, direction)
+  claim if result is some(seen) { line.has(seen) and @has_body(seen) }
+  claim every i, cell in line {
+    (result == cell) == (@has_body(cell) and every nearer in 0..i { @is_empty(line[nearer]) })
+  }
+
+  proof hex.ray_runs_straight(from, direction)
   nearest = try hex.ray(from, direction).first_where(cell => not @is_empty(cell))
   if @has_body(nearest) { nearest } else { none }
 }
 
 pub fn Board.in_sight(self, from: Cell) -> List<Cell> {
+  claim every cell: Cell {
+    result.has(cell) == any direction: Direction { @sighted(from, direction) == cell }
+  }
+
+  claim every cell in result { cell != from and @has_body(cell) }
+  claim every later in 0..result.size {
+    every earlier in 0..later { result[earlier] != result[later] }
+  }
+
   var seen = List<Cell>()
   for direction in 0..6 {
+    invariant every cell in seen {
+      hex.direction_to(from, cell) is some(way) and way < direction
+    }
+
+    proof hex.ray_runs_straight(from, direction)
     if @sighted(from, direction) is some(cell) { seen.push(cell) }
   }
 

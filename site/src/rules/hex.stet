@@ -1,5 +1,7 @@
 // The shape of the board, which is a hexagon of 61 cells with the peach garden in the middle seven.
 
+part proofs/hex
+
 pub const radius = 4
 pub const cell_count = 61
 
