@@ -111,6 +111,7 @@ pub fn Board.is_caught(self, cell: Cell) -> Bool { @has_body(cell) and @is_surro
 // Moves some or all of a body's strength to an empty cell, or into another body.
 pub fn Board.transfer(edit self, from: Cell, to: Cell, amount: Int) {
   require from != to and 1 <= amount <= @strength(from) and not @has_guard(to)
+  claim never panics
 
   left = @strength(from) - amount
   joined = @strength(to) + amount

@@ -1,6 +1,6 @@
 // The six kinds of move: when each is allowed, and what it does to the board.
 import json { Json }
-import ./board { Board, Strength }
+import ./board { Board, Piece, Strength }
 import ./hex { Cell }
 
 // A body needs this much strength for each guard that it pushes.
@@ -66,8 +66,41 @@ pub fn pushed_into(board: Board, from: Cell, to: Cell) -> Cell? {
   if is_strong_enough and admits_guard(board, behind) { behind } else { none }
 }
 
+// What a move takes from the body in this cell.
+spec fn sent_from(board: Board, move: Move, cell: Cell) -> Int {
+  match move.kind {
+    :leap | :merge | :push if cell == move.from => board.strength(cell)
+    :split(part) if cell == move.from => part
+    :gather if board.in_sight(move.from).has(cell) => board.strength(cell)
+    else => 0
+  }
+}
+
+// What a move takes from all the bodies together.
+spec fn sent(board: Board, move: Move) -> Int {
+  if move.kind is not :gather { return sent_from(board, move, move.from) }
+  board.in_sight(move.from).sum(cell => board.strength(cell))
+}
+
+// The strength that a move should leave in a cell, before anything is captured.
+pub spec fn strength_after(board: Board, move: Move, cell: Cell) -> Int {
+  board.strength(cell)
+    + if cell == move.to { sent(board, move) } else { -sent_from(board, move, cell) }
+}
+
+pub spec fn has_guard_after(board: Board, move: Move, cell: Cell) -> Bool {
+  match move.kind {
+    :march => cell == move.to or (board.has_guard(cell) and cell != move.from)
+    :push =>
+      pushed_into(board, move.from, move.to) == cell or (board.has_guard(cell) and cell != move.to)
+    else => board.has_guard(cell)
+  }
+}
+
 // The strength that a move leaves in the cell where it ends, unless that's captured.
 pub fn arriving_strength(board: Board, move: Move) -> Int {
+  claim if is_allowed(board, move) { result == strength_after(board, move, move.to) }
+
   match move.kind {
     :split(part) => part
     :gather => board.strength(move.from) + board.strength_in_sight(move.from)
@@ -80,6 +113,18 @@ pub fn make(edit board: Board, move: Move) {
   claim every cell: Cell {
     cell == move.to or board.strength(cell) <= old board.strength(cell)
   }
+
+  // Just what's sent arrives, and nothing is lost on the way.
+  claim every cell: Cell {
+    board.strength(cell) == strength_after(old board, move, cell)
+  }
+
+  claim board.captured == old board.captured
+  claim every cell: Cell {
+    board.has_guard(cell) == has_guard_after(old board, move, cell)
+  }
+
+  claim never panics
 
   Move { kind, from, to } = move
   match kind {
@@ -97,19 +142,28 @@ pub fn make(edit board: Board, move: Move) {
 
 fn gather(edit board: Board, caller: Cell) {
   require board.has_body(caller)
-  claim board.strength(caller) <= old board.strength(caller) + old board.strength_in_sight(caller)
+  claim board.strength(caller) == old board.strength(caller) + old board.strength_in_sight(caller)
   claim every cell: Cell {
-    cell == caller or board.strength(cell) <= old board.strength(cell)
+    cell == caller
+      or board.pieces[cell]
+        == if (old board).in_sight(caller).has(cell) { Piece.empty } else { old board.pieces[cell] }
   }
+
+  claim board.captured == old board.captured
+  claim never panics
 
   spec before = board
   doubles = board.in_sight(caller)
   for i, double in doubles {
     invariant board.strength(caller)
-      <= before.strength(caller) + doubles[..i].sum(cell => before.strength(cell))
+      == before.strength(caller) + doubles[..i].sum(cell => before.strength(cell))
     invariant every cell: Cell {
-      cell == caller or board.strength(cell) <= before.strength(cell)
+      cell == caller
+        or board.pieces[cell]
+          == if doubles[..i].has(cell) { Piece.empty } else { before.pieces[cell] }
     }
+
+    invariant board.captured == before.captured
 
     board.transfer(double, caller, board.strength(double))
   }
