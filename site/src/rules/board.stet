@@ -126,13 +126,28 @@ pub fn Board.move_guard(edit self, from: Cell, to: Cell) {
   @pieces[to] = :guard
 }
 
+pub spec fn Board.forfeit(self, cell: Cell) -> Int {
+  if @is_surrounded(cell) { @strength(cell) } else { 0 }
+}
+
 pub fn Board.capture_surrounded(edit self) {
   // Every surrounded body goes, and nothing else changes.
   claim every cell: Cell {
     @pieces[cell] == if old @is_caught(cell) { Piece.empty } else { old @pieces[cell] }
   }
 
+  claim @captured == old @captured + hex.cells.sum(cell => (old self).forfeit(cell))
+  claim every cell: Cell { @is_surrounded(cell) == old @is_surrounded(cell) }
+  claim never panics
+
   for cell in 0..hex.cell_count {
+    invariant @captured == old @captured + hex.cells[..cell].sum(done => (old self).forfeit(done))
+    invariant every other: Cell {
+      @pieces[other]
+        == if other < cell and old @is_caught(other) { Piece.empty } else { old @pieces[other] }
+    }
+
+    prove hex.cells[cell] == cell
     if @is_caught(cell) {
       @captured += @strength(cell)
       @pieces[cell] = :empty

@@ -61,6 +61,33 @@ pub fn Position.after(self, move: Move) -> Position? {
     every cell: hex.Cell { not next.board.is_caught(cell) }
   }
 
+  // Each cell has what the move left there, unless it's now surrounded.
+  claim if result is some(next) {
+    every cell: hex.Cell {
+      next.board.strength(cell)
+        == if next.board.is_surrounded(cell) { 0 } else { moves.strength_after(@board, move, cell) }
+    }
+  }
+
+  // What's counted as captured is the strength in the surrounded cells, and no other.
+  claim if result is some(next) {
+    next.board.captured
+      == @board.captured + hex.cells.sum(cell => if next.board.is_surrounded(cell) {
+        moves.strength_after(@board, move, cell)
+      } else {
+        0
+      })
+  }
+
+  claim if result is some(next) {
+    every cell: hex.Cell {
+      next.board.has_guard(cell) == moves.has_guard_after(@board, move, cell)
+    }
+  }
+
+  // So no move tries to make a double of less than one unit.
+  claim never panics
+
   if not @allows(move) { return none }
   var board = copy @board
   moves.make(edit board, move)
