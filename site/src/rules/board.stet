@@ -34,7 +34,13 @@ pub fn Board.strength(self, cell: Cell) -> Int { strength_of(@pieces[cell]) }
 pub fn Board.is_empty(self, cell: Cell) -> Bool { @pieces[cell] is :empty }
 pub fn Board.has_guard(self, cell: Cell) -> Bool { @pieces[cell] is :guard }
 pub fn Board.has_body(self, cell: Cell) -> Bool { @pieces[cell] is :body(_) }
-pub fn Board.guards(self) -> List<Cell> { hex.cells.filter(cell => @has_guard(cell)) }
+
+pub fn Board.guards(self) -> List<Cell> {
+  claim every cell: Cell { result.has(cell) == @has_guard(cell) }
+
+  prove every cell: Cell { hex.cells[cell] == cell }
+  hex.cells.filter(cell => @has_guard(cell))
+}
 
 pub fn Board.bodies(self) -> List<Cell> {
   claim every cell: Cell { result.has(cell) == @has_body(cell) }
