@@ -4,6 +4,8 @@ import ./hex
 import ./moves { Move }
 import ./picture
 
+part proofs/position
+
 // The Monkey King wins with one body of this strength in the garden.
 pub const goal = 8
 
@@ -54,6 +56,20 @@ pub fn Position.allows(self, move: Move) -> Bool {
   mover(move) == @turn and moves.is_allowed(@board, move) and @ending() is none
 }
 
+// This is true of each position in a duel. The searches also ask what a side could do out of turn,
+// so it isn't true of every Position.
+pub fn Position.is_playable(self) -> Bool {
+  not hex.cells.any(cell => @board.is_caught(cell)) and (@turn == :monkey or can_march(@board))
+}
+
+// The rules have no stalemate.
+pub proof fn has_a_move_until_it_ends(position: Position) {
+  require position.is_playable() and position.ending() is none
+  claim any move: Move { position.allows(move) }
+
+  if position.turn == :monkey { some_body_can_move(position.board) }
+}
+
 // This is none for a move that isn't allowed.
 pub fn Position.after(self, move: Move) -> Position? {
   claim (result is not none) == @allows(move)
@@ -85,6 +101,17 @@ pub fn Position.after(self, move: Move) -> Position? {
     }
   }
 
+  // Each of the Monkey King's moves burns incense, and Heaven never moves twice, so a duel ends.
+  claim if result is some(next) {
+    if @turn == :monkey {
+      next.incense == @incense - 1
+    } else {
+      next.incense == @incense and next.turn == :monkey
+    }
+  }
+
+  claim if result is some(next) { next.is_playable() }
+
   // So no move tries to make a double of less than one unit.
   claim never panics
 
@@ -104,9 +131,19 @@ pub fn Position.following(self, move: Move) -> Position {
 }
 
 fn can_march(board: Board) -> Bool {
-  for from in hex.cells {
+  claim result == any move: Move { move.kind is :march and moves.is_allowed(board, move) }
+
+  proof marches_go_to_neighbors(board)
+  prove every cell: hex.Cell { hex.cells[cell] == cell }
+  for i, from in hex.cells {
+    invariant every done: hex.Cell {
+      every way: hex.Direction { done >= i or not can_step(board, done, way) }
+    }
+
     if not board.has_guard(from) { continue }
     for direction in 0..6 {
+      invariant every way: hex.Direction { way >= direction or not can_step(board, from, way) }
+
       if hex.neighbor(from, direction) is some(to) and moves.admits_guard(board, to) { return true }
     }
   }
