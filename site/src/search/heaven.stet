@@ -19,8 +19,13 @@ type Search { positions: Int = 0 }
 
 pub fn choose(position: Position, skill: Skill, seed: Int) -> Verdict? {
   // If any march would leave the Monkey King with no winning move, then the one that's chosen does.
-  claim if choices.all(position).any(march => is_safe(position, march)) {
+  claim if any march: Move { is_safe(position, march) } {
     result is some(verdict) and is_safe(position, verdict.move)
+  }
+
+  claim if result is some(verdict) { position.allows(verdict.move) }
+  claim if result is none {
+    every move: Move { not position.allows(move) }
   }
 
   marches = choices.all(position)

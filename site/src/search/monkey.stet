@@ -20,6 +20,16 @@ type Branch { move: Move, node: Node }
 
 // A daydream is one walk down the tree, which grows it at one leaf.
 pub fn choose(position: Position, daydreams: Int, seed: Int) -> Verdict? {
+  proved require daydreams >= 1
+  claim if result is some(verdict) { position.allows(verdict.move) }
+  claim if result is none {
+    every move: Move { not position.allows(move) }
+  }
+
+  claim if any move: Move { threats.takes_peaches(position, move) } {
+    result is some(verdict) and threats.takes_peaches(position, verdict.move)
+  }
+
   count = choices.all(position).size
   if count == 0 { return none }
   if threats.winning_move(position) is some(move) {
@@ -27,7 +37,12 @@ pub fn choose(position: Position, daydreams: Int, seed: Int) -> Verdict? {
   }
 
   var rng = random.new(seed), root = Node { hope: 0.5 }
-  while root.visits < daydreams and not root.is_settled() { _ = root.visit(position, edit rng) }
+  while root.visits < daydreams and not root.is_settled() {
+    invariant root.branches.all(branch => position.allows(branch.move))
+    invariant not root.branches.is_empty() or (root.visits == 0 and not root.is_settled())
+
+    _ = root.visit(position, edit rng)
+  }
 
   // The judge breaks ties, so that he plays on with dignity when every move loses.
   best = try root.branches.max_by(
@@ -42,6 +57,12 @@ fn Node.is_settled(self) -> Bool { @hope == 0.0 or @hope == 1.0 }
 fn Node.rank(self) -> (Bool, Bool, Int) { (@hope == 1.0, @hope > 0.0, @visits) }
 
 fn Node.visit(edit self, position: Position, edit rng: Rng) -> F64 {
+  claim if (old @branches).all(it => position.allows(it.move)) {
+    @branches.all(it => position.allows(it.move))
+  }
+
+  claim @branches.is_empty() == (old @branches.is_empty() and old @is_settled())
+
   if @branches.is_empty() {
     if not @is_settled() { @sprout(position, edit rng) }
     return @record(@hope)

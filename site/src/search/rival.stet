@@ -1,7 +1,8 @@
 // The computer's players, of which each side has three.
 import json { Json }
 import ../rules/moves { Move }
-import ../rules/position { Position, Side }
+import ../rules/position { Position, Side, has_a_move_until_it_ends }
+import ../rules/threats
 import ./heaven
 import ./monkey
 
@@ -29,6 +30,23 @@ pub fn Verdict.move(self) -> Move {
 
 // This is none once the duel is over.
 pub fn think(position: Position, level: Level, seed: Int) -> Verdict? {
+  claim if result is some(verdict) { position.allows(verdict.move()) }
+  claim if position.is_playable() { (result is none) == (position.ending() is not none) }
+
+  // At every level, Heaven leaves the doubles no winning move if it can help it.
+  claim if position.turn == :heaven and any march: Move { heaven.is_safe(position, march) } {
+    result is some(verdict) and heaven.is_safe(position, verdict.move())
+  }
+
+  // At every level, the Monkey King takes a win that's there.
+  claim if any move: Move { threats.takes_peaches(position, move) } {
+    result is some(verdict) and threats.takes_peaches(position, verdict.move())
+  }
+
+  proof if position.is_playable() and position.ending() is none {
+    has_a_move_until_it_ends(position)
+  }
+
   skill = heaven.Skill { depth: level.depth, whim: level.whim }
   match position.turn {
     :heaven => :of_heaven(try heaven.choose(position, skill, seed))
