@@ -92,7 +92,7 @@ pub fn start(chosen: Setup) {
 }
 
 pub fn begin_trial(trial: Trial) {
-  @session.attempt = Attempt { trial, duel: Duel(trial.start()) }
+  @session.begin_trial(trial)
   start_afresh()
 }
 

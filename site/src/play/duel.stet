@@ -2,7 +2,7 @@
 import json { Json }
 import ../rules/hex { Cell }
 import ../rules/moves { Move }
-import ../rules/position { Position, Side }
+import ../rules/position { Position, Side, mover }
 
 pub data Turn { before: Position, move: Move }
 pub data Travel { from: Cell, to: Cell }
@@ -12,6 +12,14 @@ pub type Seat = monkey | heaven | both | neither
 Seat is Json
 
 pub type Duel { pub readonly position: Position, pub readonly turns: List<Turn> = [] }
+  // Each turn was allowed, and led to the next position.
+  claim every i, turn in @turns { turn.before.after(turn.move) == @position_after(i + 1) }
+  claim @position.is_playable() and every turn in @turns { turn.before.is_playable() }
+
+// The position once this many turns had been played.
+pub spec fn Duel.position_after(self, count: Int) -> Position {
+  if 0 <= count < @turns.size { @turns[count].before } else { @position }
+}
 
 pub table plays(seat: Seat, side: Side) -> Bool {
   :both   | _       => true
@@ -20,10 +28,22 @@ pub table plays(seat: Seat, side: Side) -> Bool {
   _       | _       => false
 }
 
-pub fn Duel.new(take start: Position) -> Duel { Duel { position: start } }
+pub fn Duel.new(take start: Position) -> Duel {
+  proved require start.is_playable()
+
+  Duel { position: start }
+}
+
+pub spec fn Duel.continues(self, earlier: Duel, move: Move) -> Bool {
+  earlier.position.after(move) == @position
+    and @turns == earlier.turns + [Turn { before: earlier.position, move }]
+}
 
 // Returns false, and changes nothing, if the move isn't allowed.
 pub fn Duel.play(edit self, move: Move) -> Bool {
+  claim result == (old @position).allows(move)
+  claim if result { @continues(old self, move) } else { identical(self, old self) }
+
   next = @position.after(move) else return false
   @turns.push(Turn { before: replace(edit @position, next), move })
   true
@@ -33,10 +53,28 @@ fn Duel.last_turn_of(self, seat: Seat) -> Int? {
   @turns.find_last_where(turn => plays(seat, turn.before.turn))
 }
 
-pub fn Duel.can_take_back(self, seat: Seat) -> Bool { @last_turn_of(seat) is not none }
+pub fn Duel.can_take_back(self, seat: Seat) -> Bool {
+  claim result == any turn in @turns { plays(seat, mover(turn.move)) }
+
+  @last_turn_of(seat) is not none
+}
+
+// This is `later` as it stood just before the last move that a person in this seat made.
+pub spec fn Duel.undoes(self, later: Duel, seat: Seat) -> Bool {
+  kept = @turns.size
+  kept < later.turns.size
+    and @turns == later.turns[..kept]
+    and @position == later.position_after(kept)
+    and every i in kept..later.turns.size { plays(seat, mover(later.turns[i].move)) == (i == kept) }
+}
 
 // Takes back the last move that a person made, and any answer to it.
 pub fn Duel.take_back(edit self, seat: Seat) {
+  claim if old @can_take_back(seat) { @undoes(old self, seat) } else { identical(self, old self) }
+
+  // The person gets to move again. Undo never hands the turn to the computer.
+  claim if old @can_take_back(seat) { plays(seat, @position.turn) and @position.ending() is none }
+
   last = @last_turn_of(seat) else return
   @position = @turns[last].before
   @turns.truncate(last)

@@ -25,6 +25,11 @@ pub fn Session.trial_won(self) -> Trial? {
   if duel.position.ending()?.winner() == trial.start().turn { trial } else { none }
 }
 
+pub fn Session.begin_trial(edit self, trial: Trial) {
+  proof trials.starts_playable(trial)
+  @attempt = Attempt { trial, duel: Duel(trial.start()) }
+}
+
 pub fn Session.play(edit self, move: Move) -> Bool {
   if edit @attempt is some(attempt) { attempt.duel.play(move) } else { @full_duel.play(move) }
 }

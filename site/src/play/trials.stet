@@ -1,5 +1,6 @@
 // Short puzzles, which teach the rules one at a time.
 import json { Json }
+import ../rules/moves { Move }
 import ../rules/picture
 import ../rules/position { Position }
 
@@ -43,6 +44,14 @@ pub fn Trial.start(self) -> Position {
     :staff => Position { board: staff_board, turn: :monkey, incense: 3 }
     :feast => Position { board: feast_board, turn: :heaven, incense: 3 }
   }
+}
+
+pub proof fn starts_playable(trial: Trial) {
+  claim trial.start().is_playable() by { cases trial }
+
+  // Wherever Heaven starts, the guard at c3 can march to b2.
+  spec march = Move { kind: :march, from: 13, to: 6 }
+  prove trial.start().turn == :monkey or trial.start().allows(march) by { cases trial }
 }
 
 const eyes_board = picture.read("""
