@@ -97,7 +97,7 @@ pub fn begin_trial(trial: Trial) {
 }
 
 pub fn leave_trial() {
-  @session.attempt = none
+  @session.leave_trial()
   start_afresh()
 }
 

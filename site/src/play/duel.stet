@@ -80,6 +80,23 @@ pub fn Duel.take_back(edit self, seat: Seat) {
   @turns.truncate(last)
 }
 
+// This duel's moves are the first of those listed.
+pub spec fn Duel.replays(self, listed: [Move]) -> Bool {
+  @turns.size <= listed.size and every i, turn in @turns { turn.move == listed[i] }
+}
+
+pub proof fn same_moves_tell_the_same_story(one: Duel, other: Duel, listed: [Move], count: Int) {
+  require one.replays(listed) and other.replays(listed)
+  require one.position_after(0) == other.position_after(0)
+  require 0 <= count <= min(one.turns.size, other.turns.size)
+  claim one.position_after(count) == other.position_after(count)
+  claim every i in 0..count { one.turns[i] == other.turns[i] }
+
+  if count > 0 {
+    same_moves_tell_the_same_story(one, other, listed, count - 1)
+  }
+}
+
 // The bodies that this turn captured, with their strengths.
 pub fn Turn.captives(self) -> List<(Cell, Int)> {
   var board = copy @before.board

@@ -8,7 +8,20 @@ import ./trials { Trial }
 
 pub data Setup { seat: Seat = :monkey, level: Level = :easy }
 pub data Attempt { trial: Trial, duel: Duel }
-pub data Session { chosen: Setup, full_duel: Duel, attempt: Attempt? = none }
+
+pub type Session {
+  pub readonly chosen: Setup,
+  pub readonly full_duel: Duel,
+  pub readonly attempt: Attempt? = none,
+}
+  // Only its moves are saved, so the full duel has to start where `restore` does.
+  claim @full_duel.position_after(0) == opening
+  // Nothing that's done in a trial touches the duel that's waiting.
+  claim every method {
+    if old @attempt is not none or @attempt is not none {
+      @chosen == old @chosen and @full_duel == old @full_duel
+    }
+  }
 
 pub fn Session.new(chosen: Setup) -> Session { Session { chosen, full_duel: Duel(opening) } }
 
@@ -30,11 +43,26 @@ pub fn Session.begin_trial(edit self, trial: Trial) {
   @attempt = Attempt { trial, duel: Duel(trial.start()) }
 }
 
+pub fn Session.leave_trial(edit self) { @attempt = none }
+
 pub fn Session.play(edit self, move: Move) -> Bool {
+  claim result == (old @current()).position.allows(move)
+  claim if result { @current().continues(old @current(), move) } else { identical(self, old self) }
+  claim @setup() == old @setup() and @attempt?.trial == (old @attempt)?.trial
+
   if edit @attempt is some(attempt) { attempt.duel.play(move) } else { @full_duel.play(move) }
 }
 
 pub fn Session.take_back(edit self) {
+  spec person = (old @setup()).seat
+  claim if (old @current()).can_take_back(person) {
+    @current().undoes(old @current(), person)
+  } else {
+    identical(self, old self)
+  }
+
+  claim @setup() == old @setup() and @attempt?.trial == (old @attempt)?.trial
+
   seat = @setup().seat
   if edit @attempt is some(attempt) {
     attempt.duel.take_back(seat)
@@ -55,10 +83,38 @@ pub fn Session.to_saved(self) -> Saved {
 
 // Replays the moves as far as they're allowed.
 pub fn Saved.restore(self) -> Session {
+  claim result.chosen == @setup and result.attempt is none
+  claim result.full_duel.replays(@moves)
+  claim if @moves.get(result.full_duel.turns.size) is some(next) {
+    not result.full_duel.position.allows(next)
+  }
+
+  claim never panics
+
   var restored = Session(@setup)
-  for move in @moves {
+  for i, move in @moves {
+    invariant restored.chosen == @setup and restored.attempt is none
+    invariant restored.full_duel.turns.size == i and restored.full_duel.replays(@moves)
+
     if not restored.play(move) { break }
   }
 
   restored
+}
+
+// What's saved brings back the same players and the same duel, with every turn of its history.
+pub proof fn saving_loses_nothing(session: Session) {
+  spec restored = session.to_saved().restore()
+  claim restored.chosen == session.chosen and restored.full_duel == session.full_duel
+
+  duel.same_moves_tell_the_same_story(
+    session.full_duel,
+    restored.full_duel,
+    session.to_saved().moves,
+    restored.full_duel.turns.size,
+  )
+}
+
+pub proof fn reads_back_from_json(saved: Saved) {
+  claim json.decode<Saved>(json.encode(saved)) == saved
 }
