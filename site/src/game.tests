@@ -1,5 +1,10 @@
-import test_tabs { becomes_true, css, open_tab, wait }
-import ./reading { banner, bodies, cells_with, click_cells, markers, moves_made, open_duel }
+import random
+import test_tabs { BrowserTab, becomes_true, css, open_tab, wait }
+import ./reading {
+  banner, bodies, cells_with, click_cells, expect_board, markers, moves_made, open_duel,
+}
+import ./rules/choices
+import ./rules/position { opening }
 
 with test_tabs
 
@@ -128,4 +133,103 @@ test "the Monkey King searches as hard as his level says" {
   wait(1s)
   expect tab.is_visible("What {name} saw")
   expect tab.has_text(css(".thoughts"), "He daydreamed {futures} futures to choose among 54 moves.")
+}
+
+// A duel with a capture in it, which lasts until the incense is out. It favors the kinds of move
+// that it has seen least.
+fn long_duel(seed: Int) -> Duel {
+  var rng = random.new(seed), played = Duel(opening)
+  while played.position.ending() != :incense_burned or played.position.board.captured == 0 {
+    var options = choices.all(played.position)
+    rng.shuffle(edit options)
+    rarest = options.min_by(move => played.turns.count(turn => turn.move.kind == move.kind))
+    if rarest is some(move) { expect played.play(move) } else { played = Duel(opening) }
+  }
+
+  played
+}
+
+fn make_by_clicking(tab: BrowserTab, move: Move) {
+  click_cells(tab, hex.name(move.from))
+  if move.kind is :split(part) { tab.click("Send {part}") }
+  match move.kind {
+    :merge => tab.click(css(".unions button", showing: "Merge into {hex.name(move.to)}"))
+    :gather => tab.click(css(".unions button", showing: "Gather"))
+    else => click_cells(tab, hex.name(move.to))
+  }
+}
+
+fn expect_shown(tab: BrowserTab, expected: Position, count: Int) {
+  board = expected.board
+  expect_board(tab, board)
+  expect moves_made(tab) == count
+  expect tab.texts(css(".figure"))[1] == "{12 - board.captured} free, {board.captured} captured"
+}
+
+test "the longest duel survives a reload after each move, and can be undone to its start" {
+  set_time_limit(300s)
+  played = long_duel(1)
+  expect played.turns.size == 38 and played.position.board.captured > 0
+  for kind in [moves.Kind.leap, :split(1), :merge, :gather, :push, :march] {
+    expect played.turns.any(turn => turn.move.kind == kind)
+  }
+
+  tab = open_duel()
+  for i, turn in played.turns {
+    make_by_clicking(tab, turn.move)
+    tab.reload()
+    expect_shown(tab, turn.before.following(turn.move), i + 1)
+  }
+
+  for i, turn in reverse played.turns {
+    tab.click("Undo")
+    if i % 3 == 0 { tab.reload() }
+    expect_shown(tab, turn.before, i)
+  }
+
+  expect tab.is_disabled("Undo")
+}
+
+test "a reload keeps the level and the side, and Undo can't reach the computer's opening" {
+  tab = open_tab("/")
+  for label in ["New duel", "Command Heaven", "Fair", "Begin"] { tab.click(label) }
+  tab.reload()
+  expect tab.is_visible("Sun Wukong is thinking…")
+  wait(5s)
+  tab.reload()
+  tab.press("u")
+  expect moves_made(tab) == 2 and tab.is_visible("Your move") and tab.is_disabled("Undo")
+}
+
+test "two tabs play their own duels, and the one that changed last is kept" {
+  (first, second) = (open_duel(), open_tab("/"))
+  click_cells(first, "h3")
+  click_cells(second, "i2")
+  click_cells(first, "f5")
+  expect (bodies(first), bodies(second)) == ("f5=3 h3=9", "i2=12")
+  expect bodies(open_tab("/")) == "f5=3 h3=9"
+
+  // A trial isn't a change to the duel, so it mustn't save this tab's older one.
+  second.click("Learn by trials")
+  second.click(css(".title", text: "Pluck a Hair"))
+  click_cells(second, "h2 f4")
+  second.click("Undo")
+  second.click("Back to the duel")
+  expect bodies(open_tab("/")) == "f5=3 h3=9"
+
+  click_cells(second, "h2")
+  first.reload()
+  expect bodies(first) == "h2=12"
+}
+
+test "the duel goes on when the browser has no room to save it, and is saved once it has" {
+  tab = open_tab("/")
+  tab.set_storage_full(true)
+  click_cells(tab, "h3 f5")
+  wait(2s)
+  expect moves_made(tab) == 3 and tab.stored(:local, "duel") is none
+  tab.set_storage_full(false)
+  tab.click("Undo")
+  tab.reload()
+  expect bodies(tab) == "h3=12"
 }

@@ -1,5 +1,6 @@
 // Helpers for page tests, which act on the board and read it back as a person would see it.
 import test_tabs { BrowserTab, css, open_tab }
+import ./rules/board { Board }
 import ./rules/hex { at }
 
 pub fn open_duel(seat: Str = "Play with a friend") -> BrowserTab {
@@ -44,4 +45,15 @@ pub fn guards(tab: BrowserTab) -> Text { cells_with(tab, ".guard") }
 
 pub fn markers(tab: BrowserTab, selector: Str = ".marker") -> Text {
   survey(tab, ".cell", selector)
+}
+
+// This only looks where the pieces should be, and counts the rest, so it's quick enough to repeat.
+pub fn expect_board(tab: BrowserTab, board: Board) {
+  expect tab.count(css(".body")) == board.bodies().size and tab.count(css(".guard")) == 12
+  for cell in board.bodies() {
+    expect tab.texts(css(".body{drawn_at(hex.name(cell))}")) == ["{board.strength(cell)}"]
+  }
+
+  posts = board.guards().map(cell => ".guard{drawn_at(hex.name(cell))}")
+  expect tab.count(css(posts.join(", "))) == 12
 }
