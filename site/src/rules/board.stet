@@ -44,9 +44,12 @@ pub fn Board.guards(self) -> List<Cell> {
 
 pub fn Board.bodies(self) -> List<Cell> {
   claim every cell: Cell { result.has(cell) == @has_body(cell) }
+  claim result.size <= total_strength - @captured
 
   var found = List<Cell>()
   for cell in 0..hex.cell_count {
+    invariant found.size <= @pieces[..cell].sum(strength_of)
+
     if @has_body(cell) { found.push(cell) }
   }
 
