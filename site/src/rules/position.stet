@@ -15,8 +15,11 @@ pub const fatal_loss = total_strength - goal + 1
 pub type Side = monkey | heaven
 pub type Ending = peaches_taken | monkey_subdued | incense_burned
 
-// `incense` is the number of moves that the Monkey King has left.
-pub data Position { board: Board, turn: Side, incense: Int, is_heaven_asleep: Bool = false }
+// The number of moves that the Monkey King has left.
+pub const full_incense = 20
+pub type Incense = Int where 0 <= it <= full_incense
+
+pub data Position { board: Board, turn: Side, incense: Incense, is_heaven_asleep: Bool = false }
 
 // Heaven is slow to wake, so the Monkey King opens with two moves. With only one, good guards hunt
 // him down against the edge before he has got anywhere.
@@ -33,7 +36,7 @@ pub const opening = Position {
         . . 12 . .
     """),
   turn: :monkey,
-  incense: 20,
+  incense: full_incense,
   is_heaven_asleep: true,
 }
 
@@ -60,6 +63,11 @@ pub fn Position.allows(self, move: Move) -> Bool {
 // so it isn't true of every Position.
 pub fn Position.is_playable(self) -> Bool {
   not hex.cells.any(cell => @board.is_caught(cell)) and (@turn == :monkey or can_march(@board))
+}
+
+// This falls with every move of either side.
+pub spec fn Position.most_moves_left(self) -> Int {
+  2 * @incense + if @turn == :heaven { 1 } else { 0 }
 }
 
 // The rules have no stalemate.

@@ -2,20 +2,23 @@
 import random
 import ../rules/choices
 import ../rules/moves { Move }
-import ../rules/position { Position }
+import ../rules/position { Position, full_incense, has_a_move_until_it_ends }
 import ../rules/threats
 import ./judge
 
 const victory = 10_000
+const quickest_victory = victory + full_incense
 const unbounded = 2 * victory
 
 // `depth` counts the moves of both sides. Each march is misjudged by up to `whim` points.
-pub data Skill { depth: Int, whim: Int }
+pub data Skill { depth: Int, whim: Int } where depth >= 1 and 0 <= whim <= unbounded
 
 // Of `marches` that were allowed, `fatal` would have let the Monkey King win with his next move.
 pub data Verdict { move: Move, marches: Int, fatal: Int, positions: Int }
 
 type Search { positions: Int = 0 }
+
+fn Search.count_position(edit self) { @positions += 1 }
 
 pub fn choose(position: Position, skill: Skill, seed: Int) -> Verdict? {
   // If any march would leave the Monkey King with no winning move, then the one that's chosen does.
@@ -27,6 +30,9 @@ pub fn choose(position: Position, skill: Skill, seed: Int) -> Verdict? {
   claim if result is none {
     every move: Move { not position.allows(move) }
   }
+
+  claim never panics except [Search.count_position, "deep recursion"]
+  claim terminates
 
   marches = choices.all(position)
   safe = marches.filter(march => is_safe(position, march))
@@ -55,8 +61,12 @@ fn Search.best_index(
   skill: Skill,
   seed: Int,
 ) -> Int {
+  proved require every march in marches { position.allows(march) }
+
   var rng = random.new(seed), best = 0, lowest = unbounded
   for i, march in marches {
+    invariant -quickest_victory <= lowest <= unbounded
+
     error = rng.between(0, skill.whim)
     score = error + @value(position.following(march), skill.depth - 1, -unbounded, lowest - error)
     if score < lowest {
@@ -71,7 +81,12 @@ fn Search.best_index(
 // The score for the Monkey King, which is only exact if it's between `floor` and `ceiling`. A win
 // counts for more with more incense left, so that neither side dawdles.
 fn Search.value(edit self, position: Position, depth: Int, floor: Int, ceiling: Int) -> Int {
-  @positions += 1
+  proved require position.is_playable()
+  proved require depth >= 0 or (depth == -1 and position.turn == :monkey)
+  decreases position.most_moves_left()
+  claim min(ceiling, -quickest_victory) <= result <= max(floor, quickest_victory)
+
+  @count_position()
   win = victory + position.incense
   if position.ending() is some(ending) {
     return if ending.winner() == :monkey { win } else { -win }
@@ -83,7 +98,19 @@ fn Search.value(edit self, position: Position, depth: Int, floor: Int, ceiling: 
   if depth <= 0 and not is_looming { return judge.score(position.board) }
 
   var low = floor, high = ceiling
-  for move in if depth > 1 { likeliest_first(position) } else { choices.all(position) } {
+  options = if depth > 1 { likeliest_first(position) } else { choices.all(position) }
+  proof has_a_move_until_it_ends(position)
+  for i, move in options {
+    invariant if position.turn == :monkey {
+      high == ceiling
+        and low <= max(floor, quickest_victory)
+        and (i == 0 or low >= min(ceiling, -quickest_victory))
+    } else {
+      low == floor
+        and high >= min(ceiling, -quickest_victory)
+        and (i == 0 or high <= max(floor, quickest_victory))
+    }
+
     score = @value(position.following(move), depth - 1, low, high)
     if position.turn == :monkey { low = max(low, score) } else { high = min(high, score) }
     if low >= high { break }
@@ -94,6 +121,8 @@ fn Search.value(edit self, position: Position, depth: Int, floor: Int, ceiling: 
 
 // Trying good moves early lets alpha-beta skip more of the rest.
 fn likeliest_first(position: Position) -> List<Move> {
+  claim every move: Move { result.has(move) == position.allows(move) }
+
   sign = if position.turn == :monkey { -1 } else { 1 }
   scored =
     choices.all(position).map(move => (sign * judge.score(position.following(move).board), move))
