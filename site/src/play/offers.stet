@@ -40,6 +40,8 @@ fn fits(move: Move, portion: Int?) -> Bool {
 }
 
 fn foresee(position: Position, move: Move) -> Outlook {
+  proved require position.allows(move)
+
   next = position.following(move)
   if next.ending()?.winner() == position.turn { return :winning }
   is_capture = next.board.captured > position.board.captured

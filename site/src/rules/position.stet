@@ -135,6 +135,8 @@ pub fn Position.after(self, move: Move) -> Position? {
 
 // The position after a move that's known to be allowed.
 pub fn Position.following(self, move: Move) -> Position {
+  proved require @allows(move)
+
   @after(move) else panic("that move isn't allowed")
 }
 

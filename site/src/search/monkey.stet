@@ -4,7 +4,7 @@
 import random { Rng }
 import ../rules/choices
 import ../rules/moves { Move }
-import ../rules/position { Position, Side }
+import ../rules/position { Position, Side, has_a_move_until_it_ends }
 import ../rules/threats
 import ./judge
 
@@ -15,8 +15,21 @@ const curiosity = 0.03
 pub data Verdict { move: Move, choices: Int, daydreams: Int, hope: F64 }
 
 // `hope` assumes that both sides choose their best branches, and `total` adds up every visit's.
-type Node { hope: F64, visits: Int = 0, total: F64 = 0.0, branches: List<Branch> = [] }
+type Node { hope: F64, visits: Size = 0, total: F64 = 0.0, branches: List<Branch> = [] }
 type Branch { move: Move, node: Node }
+
+// Every line in this tree can be played, and each leaf that isn't settled has a move to grow by.
+spec fn Node.grows_from(self, position: Position) -> Bool {
+  decreases position.most_moves_left()
+
+  if @branches.is_empty() {
+    return @is_settled() or any move: Move { position.allows(move) }
+  }
+
+  every branch in @branches {
+    position.after(branch.move) is some(next) and branch.node.grows_from(next)
+  }
+}
 
 // A daydream is one walk down the tree, which grows it at one leaf.
 pub fn choose(position: Position, daydreams: Int, seed: Int) -> Verdict? {
@@ -38,7 +51,7 @@ pub fn choose(position: Position, daydreams: Int, seed: Int) -> Verdict? {
 
   var rng = random.new(seed), root = Node { hope: 0.5 }
   while root.visits < daydreams and not root.is_settled() {
-    invariant root.branches.all(branch => position.allows(branch.move))
+    invariant root.grows_from(position)
     invariant not root.branches.is_empty() or (root.visits == 0 and not root.is_settled())
 
     _ = root.visit(position, edit rng)
@@ -57,10 +70,9 @@ fn Node.is_settled(self) -> Bool { @hope == 0.0 or @hope == 1.0 }
 fn Node.rank(self) -> (Bool, Bool, Int) { (@hope == 1.0, @hope > 0.0, @visits) }
 
 fn Node.visit(edit self, position: Position, edit rng: Rng) -> F64 {
-  claim if (old @branches).all(it => position.allows(it.move)) {
-    @branches.all(it => position.allows(it.move))
-  }
-
+  proved require @grows_from(position)
+  decreases position.most_moves_left()
+  claim @grows_from(position) and @visits == old @visits + 1
   claim @branches.is_empty() == (old @branches.is_empty() and old @is_settled())
 
   if @branches.is_empty() {
@@ -81,7 +93,15 @@ fn Node.record(edit self, found: F64) -> F64 {
 }
 
 fn Node.sprout(edit self, position: Position, edit rng: Rng) {
-  for move in choices.all(position) {
+  proved require @branches.is_empty() and any move: Move { position.allows(move) }
+  claim not @branches.is_empty() and @grows_from(position) and @visits == old @visits
+
+  for i, move in choices.all(position) {
+    invariant @branches.size == i
+    invariant every branch in @branches {
+      position.after(branch.move) is some(next) and branch.node.grows_from(next)
+    }
+
     @branches.push(Branch { move, node: Node { hope: guess(position.following(move), edit rng) } })
   }
 
@@ -118,10 +138,14 @@ fn Node.worth(self) -> F64 {
 
 // A little noise keeps him from playing the same duel every time.
 fn guess(position: Position, edit rng: Rng) -> F64 {
+  proved require position.is_playable()
+  claim Node { hope: result }.grows_from(position)
+
   if position.ending() is some(ending) {
     return if ending.winner() == :monkey { 1.0 } else { 0.0 }
   }
 
+  proof has_a_move_until_it_ends(position)
   if position.turn == :monkey and threats.winning_move(position) is not none { return 1.0 }
   score = F64(judge.score(position.board) + rng.below(12))
   0.5 + 0.48 * score / (300.0 + score.abs())

@@ -43,6 +43,10 @@ pub fn think(position: Position, level: Level, seed: Int) -> Verdict? {
     result is some(verdict) and threats.takes_peaches(position, verdict.move())
   }
 
+  // Only running out of stack, or a count that overflows, could keep it from answering.
+  claim never panics except [heaven.Search.count_position, monkey.Node.record, "deep recursion"]
+  claim terminates
+
   proof if position.is_playable() and position.ending() is none {
     has_a_move_until_it_ends(position)
   }
