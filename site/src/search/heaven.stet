@@ -6,6 +6,8 @@ import ../rules/position { Position, full_incense, has_a_move_until_it_ends }
 import ../rules/threats
 import ./judge
 
+part proofs/heaven
+
 const victory = 10_000
 const quickest_victory = victory + full_incense
 const unbounded = 2 * victory
@@ -54,6 +56,43 @@ pub fn is_safe(position: Position, march: Move) -> Bool {
   position.after(march) is some(next) and threats.winning_move(next) is none
 }
 
+// Whether the Monkey King can force a score of `target` or more, if both sides try every move to
+// this depth. This is minimax, with no pruning.
+spec fn can_score(position: Position, depth: Int, target: Int) -> Bool {
+  opaque
+
+  decreases position.most_moves_left()
+
+  if final_score(position, depth) is some(score) { return score >= target }
+  if position.turn == :monkey {
+    any move: Move {
+      position.after(move) is some(next) and can_score(next, depth - 1, target)
+    }
+  } else {
+    every march: Move {
+      if position.after(march) is some(next) { can_score(next, depth - 1, target) }
+    }
+  }
+}
+
+// The score of a position where a line ends. No line ends while a win looms that Heaven may stop.
+spec fn final_score(position: Position, depth: Int) -> Int? {
+  win = victory + position.incense
+  if position.ending() is some(ending) {
+    return if ending == :peaches_taken { win } else { -win }
+  }
+
+  if threats.looming_win(position) is not none {
+    return if position.turn == :monkey { win - 1 } else { none }
+  }
+
+  if depth <= 0 { judge.score(position.board) } else { none }
+}
+
+spec fn leads_to(position: Position, move: Move, depth: Int, target: Int) -> Bool {
+  position.after(move) is some(next) and can_score(next, depth - 1, target)
+}
+
 fn Search.best_index(
   edit self,
   position: Position,
@@ -85,7 +124,10 @@ fn Search.value(edit self, position: Position, depth: Int, floor: Int, ceiling: 
   proved require depth >= 0 or (depth == -1 and position.turn == :monkey)
   decreases position.most_moves_left()
   claim min(ceiling, -quickest_victory) <= result <= max(floor, quickest_victory)
+  claim if result > floor { can_score(position, depth, result) }
+  claim if result < ceiling { not can_score(position, depth, result + 1) }
 
+  proof a_line_ends(position, depth)
   @count_position()
   win = victory + position.incense
   if position.ending() is some(ending) {
@@ -101,6 +143,7 @@ fn Search.value(edit self, position: Position, depth: Int, floor: Int, ceiling: 
   options = if depth > 1 { likeliest_first(position) } else { choices.all(position) }
   proof has_a_move_until_it_ends(position)
   for i, move in options {
+    invariant floor <= low and high <= ceiling
     invariant if position.turn == :monkey {
       high == ceiling
         and low <= max(floor, quickest_victory)
@@ -111,11 +154,20 @@ fn Search.value(edit self, position: Position, depth: Int, floor: Int, ceiling: 
         and (i == 0 or high <= max(floor, quickest_victory))
     }
 
+    invariant if position.turn == :monkey {
+      has_raised(position, depth, options[..i], floor, low)
+    } else {
+      has_lowered(position, depth, options[..i], ceiling, high)
+    }
+
     score = @value(position.following(move), depth - 1, low, high)
+    proof one_more_move(position, depth, options, i, score, floor, ceiling, low, high)
     if position.turn == :monkey { low = max(low, score) } else { high = min(high, score) }
     if low >= high { break }
   }
 
+  proof a_line_goes_on(position, depth, low + 1)
+  proof a_line_goes_on(position, depth, high)
   if position.turn == :monkey { low } else { high }
 }
 
