@@ -33,6 +33,10 @@ pub fn choose(position: Position, skill: Skill, seed: Int) -> Verdict? {
     every move: Move { not position.allows(move) }
   }
 
+  claim if result is some(verdict) and skill.whim <= judge.limit {
+    is_nearly_best(position, skill.depth, skill.whim, verdict.move)
+  }
+
   claim never panics except [Search.count_position, "deep recursion"]
   claim terminates
 
@@ -93,6 +97,16 @@ spec fn leads_to(position: Position, move: Move, depth: Int, target: Int) -> Boo
   position.after(move) is some(next) and can_score(next, depth - 1, target)
 }
 
+// By minimax, `chosen` holds the Monkey King to some score, and no safe march beats that by more
+// than the commander's whim.
+pub spec fn is_nearly_best(position: Position, depth: Int, whim: Int, chosen: Move) -> Bool {
+  any score: Int {
+    not leads_to(position, chosen, depth, score + 1) and every march: Move {
+      not is_safe(position, march) or leads_to(position, march, depth, score - whim)
+    }
+  }
+}
+
 fn Search.best_index(
   edit self,
   position: Position,
@@ -101,13 +115,26 @@ fn Search.best_index(
   seed: Int,
 ) -> Int {
   proved require every march in marches { position.allows(march) }
+  proved require every march: Move { marches.has(march) or not is_safe(position, march) }
+  claim if not marches.is_empty() and skill.whim <= judge.limit {
+    is_nearly_best(position, skill.depth, skill.whim, marches[result])
+  }
 
   var rng = random.new(seed), best = 0, lowest = unbounded
   for i, march in marches {
     invariant -quickest_victory <= lowest <= unbounded
+    invariant if i == 0 {
+      lowest == unbounded
+    } else {
+      skill.whim > judge.limit or is_best_at(position, skill, marches[best], marches[..i], lowest)
+    }
 
     error = rng.between(0, skill.whim)
     score = error + @value(position.following(march), skill.depth - 1, -unbounded, lowest - error)
+    proof if skill.whim <= judge.limit {
+      one_more_march(position, skill, marches, i, best, lowest, score - error, error)
+    }
+
     if score < lowest {
       lowest = score
       best = i

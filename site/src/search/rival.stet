@@ -38,6 +38,10 @@ pub fn think(position: Position, level: Level, seed: Int) -> Verdict? {
     result is some(verdict) and heaven.is_safe(position, verdict.move())
   }
 
+  claim if position.turn == :heaven and result is some(verdict) {
+    heaven.is_nearly_best(position, level.depth, level.whim, verdict.move())
+  }
+
   // At every level, the Monkey King takes a win that's there.
   claim if any move: Move { threats.takes_peaches(position, move) } {
     result is some(verdict) and threats.takes_peaches(position, verdict.move())

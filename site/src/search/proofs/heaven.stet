@@ -94,3 +94,55 @@ proof fn one_more_move(
     less_is_easier(next, depth - 1, high, score)
   }
 }
+
+spec fn is_best_at(
+  position: Position,
+  skill: Skill,
+  chosen: Move,
+  tried: [Move],
+  score: Int,
+) -> Bool {
+  not leads_to(position, chosen, skill.depth, score + 1)
+    and every march in tried { leads_to(position, march, skill.depth, score - skill.whim) }
+}
+
+proof fn less_is_easier_after(position: Position, depth: Int, less: Int, more: Int) {
+  claim every move: Move {
+    if less <= more and leads_to(position, move, depth, more) {
+      leads_to(position, move, depth, less)
+    }
+  } by {
+    if position.after(move) is some(next) { less_is_easier(next, depth - 1, less, more) }
+  }
+}
+
+// `found` is what the search gave for the march, and `error` is how far that's misjudged.
+proof fn one_more_march(
+  position: Position,
+  skill: Skill,
+  marches: [Move],
+  i: Int,
+  best: Int,
+  lowest: Int,
+  found: Int,
+  error: Int,
+) {
+  require 0 <= best <= i < marches.size and 0 <= error <= skill.whim
+  require if i == 0 {
+    found + error < lowest
+  } else {
+    is_best_at(position, skill, marches[best], marches[..i], lowest)
+  }
+
+  require leads_to(position, marches[i], skill.depth, found)
+  require found + error >= lowest or not leads_to(position, marches[i], skill.depth, found + 1)
+  claim if found + error < lowest {
+    is_best_at(position, skill, marches[i], marches[..=i], found + error)
+  } else {
+    is_best_at(position, skill, marches[best], marches[..=i], lowest)
+  }
+
+  less_is_easier_after(position, skill.depth, found + 1, found + error + 1)
+  less_is_easier_after(position, skill.depth, found + error - skill.whim, lowest - skill.whim)
+  less_is_easier_after(position, skill.depth, min(found + error, lowest) - skill.whim, found)
+}
