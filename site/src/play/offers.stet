@@ -22,6 +22,13 @@ pub fn Offer.is_union(self) -> Bool { @move.kind is :merge | :gather }
 // There's at most one offer for each cell. It sends exactly `portion`, or if that's none, the most
 // that can get there.
 pub fn for_piece(position: Position, from: Cell, portion: Int?) -> List<Offer> {
+  claim every offer in result { offer.move.from == from and position.allows(offer.move) }
+
+  // The number on an offer is the strength that its move really leaves there.
+  claim every offer in result {
+    offer.strength == moves.strength_after(position.board, offer.move, offer.move.to)
+  }
+
   own = choices.all(position).filter(move => move.from == from and fits(move, portion))
   var found = List<Offer>()
   for to in hex.cells {

@@ -1,3 +1,4 @@
+import ../rules/choices { scattered }
 import ../rules/hex { at }
 import ../rules/position { arranged, opening }
 
@@ -32,4 +33,14 @@ test "a guard's offers say what would come of them" {
   expect outlook(position, "e3", "d2") == :fatal
   expect outlook(position, "g3", "h2") == :capturing
   expect outlook(position, "g3", "g2") == :quiet
+}
+
+test "every move that's allowed is on offer, once the right portion is chosen" {
+  for seed in 0..16 {
+    position = scattered(seed, if seed % 4 == 0 { :heaven } else { :monkey })
+    for move in choices.all(position) {
+      portion: Int? = if move.kind is :split(part) { part } else { none }
+      expect for_piece(position, move.from, portion).any(offer => offer.move == move)
+    }
+  }
 }
