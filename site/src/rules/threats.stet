@@ -62,6 +62,10 @@ fn arrival(board: Board, from: Cell, to: Cell) -> Move {
 
 // How the Monkey King would win if Heaven did nothing about it.
 pub fn looming_win(position: Position) -> Move? {
+  spec unanswered = Position { ..position, turn: :monkey }
+  claim (result is not none) == any move: Move { takes_peaches(unanswered, move) }
+  claim never panics
+
   winning_move(Position { ..position, turn: :monkey })
 }
 

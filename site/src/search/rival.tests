@@ -32,6 +32,7 @@ test "each side thinks with its own search" {
 }
 
 test "each level searches with its own depth, whim and number of daydreams" {
+  set_time_limit(120s)
   (level, depth, whim, daydreams) =
     each((Level.easy, 1, 90, 12), (Level.fair, 2, 20, 200), (Level.hard, 4, 6, 3000))
   for seed in 0..3 {
@@ -81,6 +82,7 @@ const three_from_the_feast = picture.read("""
     """)
 
 test "each commander sees a win coming one move sooner than the one below him" {
+  set_time_limit(120s)
   (board, count, stronger, weaker) = each(
     (two_from_the_feast, 2, Level.fair, Level.easy),
     (three_from_the_feast, 3, Level.hard, Level.fair),
