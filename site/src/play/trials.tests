@@ -1,6 +1,7 @@
 import ../rules/choices
 import ../rules/position { Side }
 import ../rules/threats
+import ../search/rival
 import ./words
 
 // Whether `side` wins against every defense.
@@ -38,4 +39,13 @@ test "each trial can be won, and only by what it teaches" {
 test "no trial starts with a body already surrounded" {
   board = each(Trial.all).start().board
   expect not board.bodies().any(cell => board.is_surrounded(cell))
+}
+
+test "the search that gives hints finds a solution to each trial" {
+  set_time_limit(120s)
+  start = each(Trial.all).start()
+  for seed in 0..3 {
+    hint = rival.think(start, :hard, seed)?.move() else panic("a trial isn't over at its start")
+    expect can_force(start.following(hint), start.turn)
+  }
 }

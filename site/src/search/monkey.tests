@@ -1,5 +1,5 @@
 import ../rules/choices { scattered }
-import ../rules/position { arranged, move_of }
+import ../rules/position { arranged, move_of, opening }
 
 test "he takes a win that's there" {
   position = arranged([("e4", 3), ("e5", 2), ("e6", 3)])
@@ -33,4 +33,82 @@ test "he has a move that's allowed whenever the duel isn't over" {
 test "with one hopeless move left, he still makes for the garden" {
   position = Position { ..arranged([("h3", 12)]), incense: 1 }
   expect choose(position, 50, 1)?.move == move_of(:split(3), "h3", "f5")
+}
+
+fn can_force_a_win(position: Position) -> Bool {
+  if position.ending() is some(ending) { return ending == :peaches_taken }
+  if threats.winning_move(position) is not none { return true }
+  options = choices.all(position)
+  if position.turn == :heaven {
+    return options.all(it => can_force_a_win(position.following(it)))
+  }
+
+  position.incense > 1 and options.any(it => can_force_a_win(position.following(it)))
+}
+
+test "whenever he's sure of a win or a loss, he's right" {
+  set_time_limit(120s)
+  var wins = 0, losses = 0
+  for seed in 0..40 {
+    position = Position { ..scattered(seed, :monkey), incense: 2 }
+    if threats.winning_move(position) is not none { continue }
+    verdict = choose(position, 400, seed) else continue
+    if verdict.hope == 1.0 {
+      expect can_force_a_win(position.following(verdict.move))
+      wins += 1
+    } else if verdict.hope == 0.0 {
+      expect not can_force_a_win(position)
+      losses += 1
+    }
+  }
+
+  expect wins >= 2 and losses >= 2
+}
+
+fn expect_up_to_date(node: Node, position: Position) {
+  if node.branches.is_empty() { return }
+  hopes = node.branches.map(branch => branch.node.hope)
+  expect hopes.has(node.hope)
+  expect hopes.all(hope => if position.turn == :monkey {
+    hope <= node.hope
+  } else {
+    hope >= node.hope
+  })
+
+  // The visit that made a node sprout went no further.
+  expect node.visits == 1 + node.branches.sum(branch => branch.node.visits)
+  var own_total = node.total
+  for branch in node.branches {
+    own_total -= branch.node.total
+    expect_up_to_date(branch.node, position.following(branch.move))
+  }
+
+  expect -0.000001 < own_total < 1.000001
+}
+
+test "each daydream's news reaches every node above it" {
+  var rng = random.new(1), root = Node { hope: 0.5 }
+  for _ in 0..200 { _ = root.visit(opening, edit rng) }
+
+  expect_up_to_date(root, opening)
+}
+
+fn visited(hope: F64, visits: Size) -> Node { Node { hope, visits, total: hope * F64(visits) } }
+
+fn fork(nodes: [Node]) -> Node {
+  move = move_of(:leap, "i3", "h3")
+  Node { ..visited(0.5, 100), branches: nodes.map(node => Branch { move, node }) }
+}
+
+test "each side explores its own best line, or one that's nearly as good and less known" {
+  known = fork([visited(0.5, 30), visited(0.7, 30), visited(0.3, 30)])
+  expect (known.most_tempting(:monkey), known.most_tempting(:heaven)) == (1, 2)
+  expect fork([visited(0.52, 98), visited(0.5, 1)]).most_tempting(:monkey) == 1
+}
+
+test "a sure win beats the most visited move, and any move beats a sure loss" {
+  expect visited(1.0, 1).rank()
+    > visited(0.4, 90).rank()
+    > visited(0.6, 2).rank()
+    > visited(0.0, 99).rank()
 }
