@@ -233,3 +233,13 @@ test "the duel goes on when the browser has no room to save it, and is saved onc
   tab.reload()
   expect bodies(tab) == "h3=12"
 }
+
+test "a level that's changed while the computer thinks gets no move from the old one" {
+  tab = open_duel(seat: "Command Heaven")
+  wait(705ms)
+  for label in ["New duel", "Fair", "Begin"] { tab.click(label) }
+  wait(500ms)
+  expect moves_made(tab) == 0
+  wait(500ms)
+  expect moves_made(tab) == 1 and tab.has_text(css(".thoughts"), "He daydreamed 200 futures")
+}

@@ -59,3 +59,24 @@ test "a duel that's watched can be paused, and the next one isn't" {
   wait(1s)
   expect moves_made(tab) == 1
 }
+
+test "a hint that's overtaken by Undo never shows" {
+  tab = open_duel()
+  click_cells(tab, "h3 f5 g4 h4")
+  tab.press("h")
+  tab.press("u")
+  wait(1s)
+  expect tab.count(css(".halo, .hint")) == 0 and moves_made(tab) == 2
+}
+
+test "H gives no hint for the computer's turn, or once the duel is over" {
+  tab = open_tab("/")
+  click_cells(tab, "h3 g3")
+  tab.press("h")
+  wait(500ms)
+  expect tab.count(css(".hint")) == 0 and moves_made(tab) == 2
+  wait(2s)
+  tab.press("h")
+  wait(1s)
+  expect tab.count(css(".hint")) == 0 and tab.is_visible("Heaven wins")
+}

@@ -79,3 +79,21 @@ test "following the hints wins a trial against the computer's defense" {
   tab.click(css(".unions .primary"))
   expect tab.is_visible("Next trial")
 }
+
+test "a hint comes from a search that's strong enough for the longest trial" {
+  tab = open_tab("/")
+  open_trial(tab, "The Iron Staff")
+  tab.click("Hint")
+  wait(1s)
+  expect tab.is_visible("Hint: 6 at h1 pushes into g2.")
+}
+
+test "the computer lets a capture be seen before it answers" {
+  tab = open_tab("/")
+  open_trial(tab, "Pluck a Hair")
+  click_cells(tab, "e5 e3")
+  wait(1500ms)
+  expect bodies(tab) == "e5=2 h2=7" and moves_made(tab) == 1
+  wait(500ms)
+  expect moves_made(tab) == 2
+}
