@@ -81,7 +81,11 @@ pub fn distance(from: Cell, to: Cell) -> Int {
 }
 
 // How far a cell is from the center.
-pub fn ring(cell: Cell) -> Int { distance(center, cell) }
+pub fn ring(cell: Cell) -> Int {
+  claim 0 <= result <= radius
+
+  distance(center, cell)
+}
 
 pub fn is_garden(cell: Cell) -> Bool { garden.has(cell) }
 

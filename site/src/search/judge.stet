@@ -37,6 +37,7 @@ fn foothold(board: Board, cell: Cell) -> Int {
 // Strength is better in the garden or near it, and worse with guards closing in.
 fn standing(board: Board, cell: Cell) -> Int {
   claim -250 <= result <= 150
+  claim never panics
 
   strength = board.strength(cell)
   nearness = if hex.ring(cell) <= 1 { 12 } else { 5 - 5 * hex.ring(cell) }

@@ -109,6 +109,9 @@ fn Node.sprout(edit self, position: Position, edit rng: Rng) {
 }
 
 fn Node.reconsider(edit self, turn: Side) {
+  proved require not @branches.is_empty()
+  claim never panics
+
   var best = @branches[0].node.hope
   for branch in @branches {
     best = if turn == :monkey { max(best, branch.node.hope) } else { min(best, branch.node.hope) }
