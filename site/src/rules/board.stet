@@ -38,7 +38,6 @@ pub fn Board.has_body(self, cell: Cell) -> Bool { @pieces[cell] is :body(_) }
 pub fn Board.guards(self) -> List<Cell> {
   claim every cell: Cell { result.has(cell) == @has_guard(cell) }
 
-  prove every cell: Cell { hex.cells[cell] == cell }
   hex.cells.filter(cell => @has_guard(cell))
 }
 
@@ -151,10 +150,6 @@ pub fn Board.capture_surrounded(edit self) {
 
   for cell in 0..hex.cell_count {
     invariant @captured == old @captured + hex.cells[..cell].sum(done => (old self).forfeit(done))
-    invariant every other: Cell {
-      @pieces[other]
-        == if other < cell and old @is_caught(other) { Piece.empty } else { old @pieces[other] }
-    }
 
     prove hex.cells[cell] == cell
     if @is_caught(cell) {

@@ -55,8 +55,9 @@ fn for_body(board: Board, from: Cell) -> List<Move> {
   var found: List<Move> = [Move { kind: :gather, from, to: from }]
   proof moves_follow_rays(board)
   for direction in 0..6 {
-    invariant every move in found { move.kind is not :march }
+    // Every allowed move lies on one of the six rays, so after the last, none is missing.
     invariant lists_up_to(found, board, from, direction, 0)
+    invariant every move in found { move.kind is not :march }
 
     for i, to in hex.ray(from, direction) {
       invariant every move in found { move.kind is not :march }
@@ -68,9 +69,6 @@ fn for_body(board: Board, from: Cell) -> List<Move> {
         :empty => {
           found.push(Move { kind: :leap, from, to })
           for part in 1..strength {
-            invariant every move in found { move.kind is not :march }
-            invariant lists_up_to(found, board, from, direction, i)
-            invariant found.has(Move { kind: :leap, from, to })
             invariant every less: Strength {
               if less < part and i < moves.reach(less) {
                 found.has(Move { kind: :split(less), from, to })

@@ -154,7 +154,6 @@ fn Search.value(edit self, position: Position, depth: Int, floor: Int, ceiling: 
   claim if result > floor { can_score(position, depth, result) }
   claim if result < ceiling { not can_score(position, depth, result + 1) }
 
-  proof a_line_ends(position, depth)
   @count_position()
   win = victory + position.incense
   if position.ending() is some(ending) {
@@ -170,7 +169,6 @@ fn Search.value(edit self, position: Position, depth: Int, floor: Int, ceiling: 
   options = if depth > 1 { likeliest_first(position) } else { choices.all(position) }
   proof has_a_move_until_it_ends(position)
   for i, move in options {
-    invariant floor <= low and high <= ceiling
     invariant if position.turn == :monkey {
       high == ceiling
         and low <= max(floor, quickest_victory)

@@ -96,12 +96,7 @@ fn Node.sprout(edit self, position: Position, edit rng: Rng) {
   proved require @branches.is_empty() and any move: Move { position.allows(move) }
   claim not @branches.is_empty() and @grows_from(position) and @visits == old @visits
 
-  for i, move in choices.all(position) {
-    invariant @branches.size == i
-    invariant every branch in @branches {
-      position.after(branch.move) is some(next) and branch.node.grows_from(next)
-    }
-
+  for move in choices.all(position) {
     @branches.push(Branch { move, node: Node { hope: guess(position.following(move), edit rng) } })
   }
 

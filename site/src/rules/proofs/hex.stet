@@ -37,6 +37,5 @@ pub proof fn ray_reaches(from: Cell, to: Cell) {
   }
 
   prove do_rays_miss_nothing
-  prove cells[from] == from and cells[to] == to
   prove is_on_its_ray(from, to)
 }

@@ -1,12 +1,6 @@
 // Why pruning never changes a score.
 part of heaven
 
-proof fn a_line_ends(position: Position, depth: Int) {
-  claim if final_score(position, depth) is some(score) {
-    can_score(position, depth, score) and not can_score(position, depth, score + 1)
-  }
-}
-
 proof fn a_line_goes_on(position: Position, depth: Int, target: Int) {
   require final_score(position, depth) is none
   claim can_score(position, depth, target)
@@ -32,9 +26,6 @@ proof fn less_is_easier(position: Position, depth: Int, less: Int, more: Int) {
   } by {
     if position.after(move) is some(next) { less_is_easier(next, depth - 1, less, more) }
   }
-
-  unfold can_score(position, depth, more)
-  unfold can_score(position, depth, less)
 }
 
 // The Monkey King can get `low`, unless it's still the floor, and no move that was tried gets more.
