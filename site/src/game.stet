@@ -1,9 +1,9 @@
 // The duel that's on the page, and the move that's being put together.
 import storage
 import worker
-import ./play/duel { Duel, Turn, plays }
+import ./play/duel { Turn, plays }
 import ./play/offers
-import ./play/session { Attempt, Saved, Session, Setup }
+import ./play/session { Saved, Session, Setup }
 import ./play/trials { Trial }
 import ./rules/hex { Cell }
 import ./rules/moves { Move }

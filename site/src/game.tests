@@ -1,5 +1,6 @@
 import random
 import test_tabs { BrowserTab, becomes_true, css, open_tab, wait }
+import ./play/duel { Duel }
 import ./reading {
   banner, bodies, cells_with, click_cells, expect_board, markers, moves_made, open_duel,
 }

@@ -49,6 +49,7 @@ pub fn Session.play(edit self, move: Move) -> Bool {
   claim result == (old @current()).position.allows(move)
   claim if result { @current().continues(old @current(), move) } else { identical(self, old self) }
   claim @setup() == old @setup() and @attempt?.trial == (old @attempt)?.trial
+  claim never panics
 
   if edit @attempt is some(attempt) { attempt.duel.play(move) } else { @full_duel.play(move) }
 }
@@ -62,6 +63,7 @@ pub fn Session.take_back(edit self) {
   }
 
   claim @setup() == old @setup() and @attempt?.trial == (old @attempt)?.trial
+  claim never panics
 
   seat = @setup().seat
   if edit @attempt is some(attempt) {
