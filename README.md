@@ -30,20 +30,37 @@ Heaven has about 30 moves, and uses alpha-beta, one to four moves deep. It first
 
 ## The rules that it keeps
 
-These are proved. A proof says nothing of a call that panics or never ends.
+### Proved
+
+A proof says nothing of a call that panics or never ends, unless that's ruled out below, or of running out of memory.
 
 - **Strength on the board plus strength captured is always 12.** There are also always twelve guards, and none is in the garden.
-- **No double has less than one whole unit.** This is the type of a body's strength, so no board can hold anything else. That every allowed move stays within it, and doesn't panic, is only tested.
-- **Doubles that could merge into a win are never taken for harmless.** The check for a win in one move finds one just when there is one, among all the moves that the rules allow. At every level, if any march that's listed would leave the Monkey King no such win, Heaven's search chooses one that does.
-- No surrounded body is left after a move, and capturing removes no other piece.
+- **A move delivers just the strength that it sends.** Then every surrounded body is captured, and no other, and what's counted as captured is their strength. Which bodies count as surrounded is only tested.
+- **No double has less than one whole unit.** This is the type of a body's strength, and no move panics by trying to make one.
+- **Doubles that could merge into a win are never taken for harmless.** The check for a win in one move finds one just when there is one. At every level, if any allowed march would leave the Monkey King no such win, the computer chooses one that does. As the Monkey King, it takes such a win whenever there is one.
+- A body sees another along a line just when the cells between them are empty, however many they are.
+- The list of moves has every move that's allowed, and no other. Each move on offer is allowed, and its number is the strength that would stand there before any capture.
+- Whoever's turn it is has a move until the duel ends. Each of the Monkey King's moves burns incense, and Heaven never moves twice in a row.
+- **The computer answers with an allowed move** in every duel or trial that isn't over, and a duel accepts any allowed move. Its search ends, and can only panic by running out of stack or by overflowing its count of positions or visits. How long it takes isn't proved.
+- Alpha-beta gives minimax's score at every depth, and of the marches that leave no win in one move, none scores better than the one that's chosen by more than the level's whim, which is how far its commander may misjudge. That takes the judge's scores, and each level's depth and whim, as given.
+- **Undo** goes back to just before the last move that a person made, and keeps every earlier turn. If there's no such move, it changes nothing.
+- **What's saved brings back the same duel,** with its history, side and level, and reads back from JSON. Any other list of moves is replayed from the opening up to the first that isn't allowed. Playing a trial never changes the duel that's waiting.
 
-These are only tested.
+The proofs stop at the page. None covers game.stet or the views, so none says that the computer is asked at the right time, that its move is played on the board that it was meant for, or that the browser is told to save.
 
-- What the rules allow: the board's geometry, each kind of move, which bodies count as surrounded, the turns and the endings.
-- That the list of moves is complete, which is compared with trying every move that can be written.
-- How well the searches play. Alpha-beta is compared with plain minimax, and the tree search is given wins and traps to find.
-- That each trial can be won against any defense, and by which first moves.
-- All that the page shows and does, including Undo, hints and saving. Nothing tests how the music sounds.
+### Only tested
+
+- What the rules allow: the board's geometry, how far each move goes, which bodies count as surrounded, the turns and the endings. The claims take these as given, so rules/model.tests writes them a second time, and compares the two on every move that can be written, in over a hundred positions.
+- How well the searches play. The judge's figures are worked out by hand, and each commander has to see a win that the one below him misses. The tree search is given wins and traps to find, and is checked by brute force when it's sure.
+- That each trial can be won against any defense, by which first moves, and that the search for a hint finds one.
+- That every allowed move is on offer, and the warnings on the offers.
+- All that the page shows and does. That includes a duel of 38 moves that's reloaded after each and then undone, two tabs at once, full storage, and searches that are overtaken.
+
+Nothing tests how the music sounds, or thinking in a browser that can't start a worker.
+
+### Checked as it runs
+
+Saved text is checked as it's read. If it isn't a saved duel, as when it names a double of no strength, the page starts a new one.
 
 ## The code
 
@@ -51,6 +68,7 @@ These are only tested.
 |-|-|
 | rules/ | The board, the moves and the threats, with their claims |
 | search/ | The two searches, and the judge that they share |
+| rules/proofs/, search/proofs/ | The lemmas behind their claims |
 | play/ | A duel's history, the moves on offer, the trials and the wording |
 | game.stet | The state of the duel that's on the page |
 | views/ | The drawings and the controls, each with its styles |
