@@ -80,3 +80,16 @@ test "H gives no hint for the computer's turn, or once the duel is over" {
   wait(1s)
   expect tab.count(css(".hint")) == 0 and tab.is_visible("Heaven wins")
 }
+
+test "a click that's on its way to Undo as the computer wins still undoes" {
+  tab = open_tab("/")
+  tab.resize(1280, 800)
+  click_cells(tab, "h3 g3")
+  undo = tab.bounding_box("Undo")
+  wait(2s)
+  expect tab.is_visible("Heaven wins")
+  tab.point_at(css("html"), undo.x + undo.width / 2.0, undo.y + undo.height / 2.0)
+  tab.pointer_down()
+  tab.pointer_up()
+  expect bodies(tab) == "h3=12"
+}
