@@ -4,7 +4,6 @@ import ../game
 
 pub view Controls() {
   <div class="row">
-    if game.ending is not none { <Onward/> }
     if game.setup.seat != :neither {
       <button
         data-tip="Take back your last move"
@@ -23,11 +22,13 @@ pub view Controls() {
       >
         <Icon name={icons.lightbulb}/>"Hint"
       </button>
-    } else if game.ending is none {
-      <button on.click={game.toggle_pause()}>
+    } else {
+      <button disabled={game.ending is not none} on.click={game.toggle_pause()}>
         if game.is_paused { "Resume" } else { "Pause" }
       </button>
     }
+    // This comes last, so that it can't appear under a click that was meant for another button.
+    if game.ending is not none { <Onward/> }
   </div>
 }
 
