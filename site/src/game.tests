@@ -244,3 +244,13 @@ test "a level that's changed while the computer thinks gets no move from the old
   wait(500ms)
   expect moves_made(tab) == 1 and tab.has_text(css(".thoughts"), "He daydreamed 200 futures")
 }
+
+test "a duel that's playing itself in another tab doesn't erase this one" {
+  watched = open_duel(seat: "Watch")
+  tab = open_duel()
+  click_cells(tab, "i2 h2")
+  wait(2s)
+  expect moves_made(watched) > 0
+  tab.reload()
+  expect bodies(tab) == "h2=12" and tab.is_visible("Heaven to move")
+}
