@@ -6,6 +6,7 @@ import ./reading {
 }
 import ./rules/choices
 import ./rules/position { opening }
+import ./views/lessons { open_trial }
 
 with test_tabs
 
@@ -253,4 +254,31 @@ test "a duel that's playing itself in another tab doesn't erase this one" {
   expect moves_made(watched) > 0
   tab.reload()
   expect bodies(tab) == "h2=12" and tab.is_visible("Heaven to move")
+}
+
+test "whatever the computer plays in another tab, the duel that a person changed last is kept" {
+  set_time_limit(120s)
+  (seat, opened, changed) = each(
+    ("Watch", "", "i2"),
+    ("Command Heaven", "", "i2 h2"),
+    ("Be the Monkey King", "h3 f5", "i2 h2"),
+    ("Be the Monkey King", "h3 f5", "h3"),
+    ("Be the Monkey King", "h3 f5", ""),
+  )
+  other = open_duel(seat: seat)
+  click_cells(other, opened)
+  made = moves_made(other)
+  is_behind_a_trial = each(false, true)
+  if is_behind_a_trial { open_trial(other, "Fiery Eyes") }
+
+  tab = open_duel(seat: "Be the Monkey King")
+  click_cells(tab, changed)
+  wait(2s)
+  if is_behind_a_trial { other.click("Back to the duel") }
+  wait(2s)
+  expect moves_made(other) > made
+
+  story = tab.texts(css(".chronicle li"))
+  tab.reload()
+  expect tab.texts(css(".chronicle li")) == story and tab.is_visible("Your move")
 }
