@@ -22,7 +22,7 @@ The Monkey King starts as one body of 12, and opens with two moves. After that, 
 - **Surround.** A guard closes the side of a body that he touches and the two next to it, and the edge closes sides too. A body with all six closed is captured at once, even if it moved there itself.
 - **The Monkey King wins** with one body of 8 or more in the garden. **Heaven wins** by capturing 5 strength, or by lasting 20 of his moves.
 
-The browser keeps the duel and the trials that you've passed, but not a trial in progress. If two tabs play duels, the one that changed last is kept. Sound starts off.
+The browser keeps the duel and the trials that you've passed, but not a trial in progress. If two tabs play duels, the one that a person changed last is kept, with the computer's answers. Sound starts off.
 
 ## The two searches
 

@@ -18,7 +18,7 @@ const pause_after_capture = 1800ms
 live saved_duel = storage.slot("duel", Saved {})
 live saved_passes = storage.slot("passed", List<Trial>())
 
-// Each tab plays its own duel, and the one that changed last comes back after a reload.
+// Each tab plays its own duel, and the one that a person changed last comes back after a reload.
 var session = @saved_duel.value.restore()
 pub live passed = @saved_passes.value
 
@@ -80,9 +80,28 @@ pub fn set_portion(amount: Int?) {
 pub fn play(move: Move) {
   if not @session.play(move) { return }
   save()
+  finish_move()
+}
+
+// Nobody may be looking at this tab, so the computer's move is only saved over the duel that it
+// continues, and never over one that another tab has saved since.
+fn play_computers_move(move: Move) {
+  before = @session.to_saved()
+  if not @session.play(move) { return }
+  after = @session.to_saved()
+  if @trial is none {
+    @saved_duel.change(it => if it == before { it = after })
+  }
+
+  finish_move()
+}
+
+fn finish_move() {
   find_hint.stop()
   @just_played = @current.turns.last()
   pick(none)
+  won = @session.trial_won() else return
+  @saved_passes.change(it => if not it.has(won) { it.push(won) })
 }
 
 pub fn start(chosen: Setup) {
@@ -112,8 +131,6 @@ pub fn toggle_pause() { @is_paused = not @is_paused }
 
 fn save() {
   if @trial is none { @saved_duel.set(@session.to_saved()) }
-  won = @session.trial_won() else return
-  @saved_passes.change(it => if not it.has(won) { it.push(won) })
 }
 
 fn start_afresh() {
@@ -134,7 +151,7 @@ task play_for_computer {
   await sleep(if is_after_capture { pause_after_capture } else { pause })
   verdict = await consult(@now, @setup.level)
   @last_verdict = verdict
-  play(verdict.move())
+  play_computers_move(verdict.move())
 }
 
 pub action find_hint() {

@@ -282,3 +282,13 @@ test "whatever the computer plays in another tab, the duel that a person changed
   tab.reload()
   expect tab.texts(css(".chronicle li")) == story and tab.is_visible("Your move")
 }
+
+test "the computer's answer is saved, even if the move that it answers couldn't be" {
+  tab = open_tab("/")
+  tab.set_storage_full(each(false, true))
+  click_cells(tab, "h3 f5")
+  tab.set_storage_full(false)
+  wait(2s)
+  tab.reload()
+  expect moves_made(tab) == 3
+}
