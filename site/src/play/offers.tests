@@ -1,6 +1,6 @@
 import ../rules/choices { scattered }
 import ../rules/hex { at }
-import ../rules/position { arranged, opening }
+import ../rules/position { arranged, move_of, opening }
 
 fn amounts(position: Position, from: Str, portion: Int?) -> Text {
   for_piece(position, at(from), portion).map(it => "{hex.name(it.move.to)}={it.strength}").join(" ")
@@ -43,4 +43,12 @@ test "every move that's allowed is on offer, once the right portion is chosen" {
       expect for_piece(position, move.from, portion).any(offer => offer.move == move)
     }
   }
+}
+
+test "a move is marked if it lets a guard in behind another body" {
+  position = arranged([("h4", 1), ("i3", 11)], marched: [("g4", "h3"), ("c3", "i2")])
+  expect threats.exposed(position) == [at("h4")]
+  left = position.following(move_of(:leap, "h4", "e4"))
+  expect left.following(move_of(:march, "g5", "h4")).ending() == :monkey_subdued
+  expect outlook(position, "h4", "e4") == :exposed
 }
