@@ -29,6 +29,8 @@ pub fn for_piece(position: Position, from: Cell, portion: Int?) -> List<Offer> {
     offer.strength == moves.strength_after(position.board, offer.move, offer.move.to)
   }
 
+  claim every offer in result { is_honest(position, offer.move, offer.outlook) }
+
   own = choices.all(position).filter(move => move.from == from and fits(move, portion))
   var found = List<Offer>()
   for to in hex.cells {
@@ -41,6 +43,29 @@ pub fn for_piece(position: Position, from: Cell, portion: Int?) -> List<Offer> {
   found
 }
 
+// Each mark is true, and a move that has none holds no surprise.
+spec fn is_honest(position: Position, move: Move, outlook: Outlook) -> Bool {
+  next = position.after(move) else return false
+  wins = next.ending()?.winner() == position.turn
+  captures = next.board.captured > position.board.captured
+  opens_a_win = position.turn == :heaven and any reply: Move { threats.takes_peaches(next, reply) }
+  is_answered = next.turn == :heaven
+  match outlook {
+    :winning => wins
+    :fatal => opens_a_win
+    :capturing => position.turn == :heaven and captures and not wins and not opens_a_win
+    :doomed => position.turn == :monkey and captures and not wins
+    :exposed => is_answered
+      and not captures
+      and any cell: Cell { threats.could_capture(next, cell) }
+    :quiet => not wins and not captures and not opens_a_win and every cell: Cell {
+      if is_answered and threats.could_capture(next, cell) {
+        cell != move.from and cell != move.to and threats.could_capture(position, cell)
+      }
+    }
+  }
+}
+
 fn fits(move: Move, portion: Int?) -> Bool {
   wanted = portion else return true
   move.kind is :split(part) and part == wanted
@@ -48,6 +73,7 @@ fn fits(move: Move, portion: Int?) -> Bool {
 
 fn foresee(position: Position, move: Move) -> Outlook {
   proved require position.allows(move)
+  claim is_honest(position, move, result)
 
   next = position.following(move)
   if next.ending()?.winner() == position.turn { return :winning }

@@ -69,8 +69,21 @@ pub fn looming_win(position: Position) -> Move? {
   winning_move(Position { ..position, turn: :monkey })
 }
 
+// Whether some march would capture a body in this cell, if it were Heaven's turn.
+pub spec fn could_capture(position: Position, cell: Cell) -> Bool {
+  position.board.has_body(cell) and any march: Move {
+    Position { ..position, turn: :heaven }.after(march) is some(next)
+      and not next.board.has_body(cell)
+  }
+}
+
 // The bodies that one march could surround.
 pub fn exposed(position: Position) -> List<Cell> {
+  spec is_last_move = position.turn == :monkey and position.incense == 1
+  claim every cell: Cell {
+    result.has(cell) == (could_capture(position, cell) and not is_last_move)
+  }
+
   // Heaven gets no answer to the last move of the incense.
   if position.turn == :monkey and position.incense == 1 { return [] }
 
