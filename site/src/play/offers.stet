@@ -82,12 +82,13 @@ fn foresee(position: Position, move: Move) -> Outlook {
     :heaven if threats.winning_move(next) is not none => :fatal
     :heaven if is_capture => :capturing
     :monkey if is_capture => :doomed
-    :monkey if next.turn == :heaven and exposes(next, move) => :exposed
+    :monkey if next.turn == :heaven and exposes(position, next, move) => :exposed
     else => :quiet
   }
 }
 
-// Bodies that have no part in the move carry warnings of their own.
-fn exposes(next: Position, move: Move) -> Bool {
-  threats.exposed(next).any(cell => cell == move.from or cell == move.to)
+// A body that has no part in the move, and was in danger already, carries a warning of its own.
+fn exposes(position: Position, next: Position, move: Move) -> Bool {
+  warned = threats.exposed(position)
+  threats.exposed(next).any(cell => cell == move.from or cell == move.to or not warned.has(cell))
 }

@@ -52,3 +52,8 @@ test "a move is marked if it lets a guard in behind another body" {
   expect left.following(move_of(:march, "g5", "h4")).ending() == :monkey_subdued
   expect outlook(position, "h4", "e4") == :exposed
 }
+
+test "a body that's marked already doesn't put a mark on every other move" {
+  position = arranged([("i1", 3), ("a3", 9)])
+  expect threats.exposed(position) == [at("i1")] and outlook(position, "a3", "a2") == :quiet
+}
