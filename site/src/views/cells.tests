@@ -1,4 +1,4 @@
-import test_tabs { css }
+import test_tabs { css, open_blank_tab }
 import ../reading { click_cells, markers, open_duel }
 
 with test_tabs
@@ -17,4 +17,13 @@ test "a march is marked if it would open a winning merge, or would capture" {
   tab = open_duel()
   click_cells(tab, clicks)
   expect markers(tab, selector: selector) == cell
+}
+
+test "a merge that Heaven could punish is marked on a phone too" {
+  tab = open_blank_tab()
+  tab.add_touch_screen()
+  tab.visit("/")
+  click_cells(tab, "i5 i3")
+  expect tab.is_visible("Merge into i5 (12)")
+  expect tab.is_visible(css(".unions .caution"))
 }
