@@ -1,4 +1,9 @@
+import json
+import random
 import test_tabs { css, open_blank_tab }
+import ../play/offers
+import ../play/session { Session, Setup }
+import ../rules/choices
 import ../reading { click_cells, markers, open_duel }
 
 with test_tabs
@@ -26,4 +31,37 @@ test "a merge that Heaven could punish is marked on a phone too" {
   click_cells(tab, "i5 i3")
   expect tab.is_visible("Merge into i5 (12)")
   expect tab.is_visible(css(".unions .caution"))
+}
+
+// A duel of random moves, up to where some merge or gathering is dangerous and another isn't.
+fn with_risky_union(seed: Int) -> Session {
+  var rng = random.new(seed), session = Session(Setup { seat: :both })
+  loop {
+    now = session.current().position
+    offered = now.board.bodies().flat_map(from => offers.for_piece(now, from, none))
+    outlooks = offered.filter(offer => offer.is_union()).map(offer => offer.outlook)
+    if outlooks.has(:exposed) and outlooks.has(:quiet) { return session }
+    if rng.choice(choices.all(now)) is some(move) {
+      expect session.play(move)
+    } else {
+      session = Session(Setup { seat: :both })
+    }
+  }
+}
+
+// A tag doesn't count, since a touch screen hides it.
+test "each dangerous move has a mark on the cell or the button that makes it, and no other has" {
+  session = with_risky_union(each(0..5))
+  now = session.current().position
+  tab = open_duel()
+  tab.store(:local, "duel", json.encode(session.to_saved()))
+  tab.reload()
+  for from in now.board.bodies() {
+    click_cells(tab, hex.name(from))
+    for offer in offers.for_piece(now, from, none) {
+      control = "[data-tip='{words.advise(now.board, offer)}']"
+      expect tab.count(css(control)) == 1
+      expect tab.is_visible(css("{control} .caution")) == (offer.outlook is :exposed | :doomed)
+    }
+  }
 }
