@@ -18,6 +18,7 @@ pub table Outlook | remark: Str {
 pub data Offer { move: Move, strength: Int, outlook: Outlook }
 
 pub fn Offer.is_union(self) -> Bool { @move.kind is :merge | :gather }
+pub fn Offer.is_dangerous(self) -> Bool { @outlook is :exposed | :doomed | :fatal }
 
 // There's at most one offer for each cell. It sends exactly `portion`, or if that's none, the most
 // that can get there.

@@ -69,7 +69,7 @@ view Marker(offer: Offer) {
       <circle r="17"/>
       <text y="7">"{offer.strength}"</text>
     }
-    if offer.outlook is :exposed | :doomed | :fatal {
+    if offer.is_dangerous() {
       <g class="caution" transform="translate(17 -16)">
         <circle r="9"/>
         <path d={if offer.outlook == :exposed { "M0-4V0M0 4V4.1" } else { "M-3-3 3 3M3-3-3 3" }}/>

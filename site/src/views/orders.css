@@ -17,3 +17,5 @@ p { margin: 0; color: var(--faint) }
 .portions [aria-pressed="true"] { color: var(--night); background: var(--gold) }
 
 .unions { display: flex; flex-wrap: wrap; gap: 0.3rem }
+.unions button:has(.caution) { box-shadow: inset 0 0 0 2px var(--alarm) }
+.caution { display: flex; color: var(--alarm) }

@@ -1,4 +1,5 @@
 // The controls for the piece that's picked: how much to send, and whom to merge with.
+import icons { Icon }
 import ../game
 import ../play/offers { Offer }
 import ../play/words
@@ -20,6 +21,9 @@ pub view Orders() {
             data-tip={words.advise(game.now.board, offer)}
             on.click={game.play(offer.move)}
           >
+            if offer.is_dangerous() {
+              <span class="caution"><Icon name={icons.circle_alert}/></span>
+            }
             {union_label(offer)}
           </button>
         }
