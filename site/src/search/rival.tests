@@ -1,7 +1,7 @@
 import random
 import ../rules/choices
 import ../rules/picture
-import ../rules/position { Ending, opening }
+import ../rules/position { Ending, arranged, move_of, opening }
 import ../rules/threats
 
 // A side with no level moves at random.
@@ -91,5 +91,12 @@ test "each commander sees a win coming one move sooner than the one below him" {
   for level in [stronger, weaker] {
     march = think(position, level, 1)?.move() else panic("there are marches")
     expect wins_within(position.following(march), count) == (level == weaker)
+  }
+}
+
+test "Heaven makes the capture that wins, and doesn't put it off for a move" {
+  position = arranged([("i1", 7), ("i3", 5)], turn: :heaven)
+  for seed in 0..4 {
+    expect think(position, :hard, seed)?.move() == move_of(:march, "g3", "h2")
   }
 }
