@@ -60,6 +60,10 @@ pub fn is_safe(position: Position, march: Move) -> Bool {
   position.after(march) is some(next) and threats.winning_move(next) is none
 }
 
+pub spec fn subdues(position: Position, march: Move) -> Bool {
+  position.turn == :heaven and position.after(march)?.ending() == :monkey_subdued
+}
+
 // Whether the Monkey King can force a score of `target` or more, if both sides try every move to
 // this depth. This is minimax, with no pruning.
 spec fn can_score(position: Position, depth: Int, target: Int) -> Bool {

@@ -47,6 +47,11 @@ pub fn think(position: Position, level: Level, seed: Int) -> Verdict? {
     result is some(verdict) and threats.takes_peaches(position, verdict.move())
   }
 
+  // So does Heaven.
+  claim if any march: Move { heaven.subdues(position, march) } {
+    result is some(verdict) and heaven.subdues(position, verdict.move())
+  }
+
   // Only running out of stack, or a count that overflows, could keep it from answering.
   claim never panics except [heaven.Search.count_position, monkey.Node.record, "deep recursion"]
   claim terminates
