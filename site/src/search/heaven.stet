@@ -9,7 +9,11 @@ import ./judge
 part proofs/heaven
 
 const victory = 10_000
-const quickest_victory = victory + full_incense
+
+// A win is worth this much more for each move of incense that's left. That's more than any level's
+// whim, so no commander dawdles over a win or hurries to a loss.
+const haste = 100
+const quickest_victory = victory + haste * full_incense
 const unbounded = 2 * victory
 
 // `depth` counts the moves of both sides. Each march is misjudged by up to `whim` points.
@@ -35,6 +39,10 @@ pub fn choose(position: Position, skill: Skill, seed: Int) -> Verdict? {
 
   claim if result is some(verdict) and skill.whim <= judge.limit {
     is_nearly_best(position, skill.depth, skill.whim, verdict.move)
+  }
+
+  claim if skill.whim < haste and any march: Move { subdues(position, march) } {
+    result is some(verdict) and subdues(position, verdict.move)
   }
 
   claim never panics except [Search.count_position, "deep recursion"]
@@ -85,16 +93,22 @@ spec fn can_score(position: Position, depth: Int, target: Int) -> Bool {
 
 // The score of a position where a line ends. No line ends while a win looms that Heaven may stop.
 spec fn final_score(position: Position, depth: Int) -> Int? {
-  win = victory + position.incense
+  win = victory + haste * position.incense
   if position.ending() is some(ending) {
     return if ending == :peaches_taken { win } else { -win }
   }
 
   if threats.looming_win(position) is not none {
-    return if position.turn == :monkey { win - 1 } else { none }
+    return if position.turn == :monkey { win - haste } else { none }
   }
 
   if depth <= 0 { judge.score(position.board) } else { none }
+}
+
+// The worst that can befall the Monkey King is to lose now, or after his move if it's his turn.
+spec fn worst_score(position: Position) -> Int {
+  has_a_move = position.turn == :monkey and position.ending() is none
+  -victory - haste * if has_a_move { position.incense - 1 } else { position.incense }
 }
 
 spec fn leads_to(position: Position, move: Move, depth: Int, target: Int) -> Bool {
@@ -124,6 +138,11 @@ fn Search.best_index(
     is_nearly_best(position, skill.depth, skill.whim, marches[result])
   }
 
+  claim if skill.whim < haste and any march in marches { subdues(position, march) } {
+    subdues(position, marches[result])
+  }
+
+  spec won = worst_score(position)
   var rng = random.new(seed), best = 0, lowest = unbounded
   for i, march in marches {
     invariant -quickest_victory <= lowest <= unbounded
@@ -131,6 +150,12 @@ fn Search.best_index(
       lowest == unbounded
     } else {
       skill.whim > judge.limit or is_best_at(position, skill, marches[best], marches[..i], lowest)
+    }
+
+    // Only a march that wins now can score within `haste` of such a win.
+    invariant position.turn == :monkey or lowest >= won + haste or subdues(position, marches[best])
+    invariant every tried in marches[..i] {
+      if subdues(position, tried) { lowest <= won + skill.whim }
     }
 
     error = rng.between(0, skill.whim)
@@ -148,25 +173,26 @@ fn Search.best_index(
   best
 }
 
-// The score for the Monkey King, which is only exact if it's between `floor` and `ceiling`. A win
-// counts for more with more incense left, so that neither side dawdles.
+// The score for the Monkey King, which is only exact if it's between `floor` and `ceiling`.
 fn Search.value(edit self, position: Position, depth: Int, floor: Int, ceiling: Int) -> Int {
   proved require position.is_playable()
   proved require depth >= 0 or (depth == -1 and position.turn == :monkey)
   decreases position.most_moves_left()
-  claim min(ceiling, -quickest_victory) <= result <= max(floor, quickest_victory)
+  claim min(ceiling, worst_score(position)) <= result <= max(floor, quickest_victory)
+  claim if position.ending() == :peaches_taken { result >= victory }
+  claim if position.ending() == :monkey_subdued { result == worst_score(position) }
   claim if result > floor { can_score(position, depth, result) }
   claim if result < ceiling { not can_score(position, depth, result + 1) }
 
   @count_position()
-  win = victory + position.incense
+  win = victory + haste * position.incense
   if position.ending() is some(ending) {
     return if ending.winner() == :monkey { win } else { -win }
   }
 
   // The search never stops where doubles could merge into a win, since the judge can't see that.
   is_looming = threats.looming_win(position) is not none
-  if is_looming and position.turn == :monkey { return win - 1 }
+  if is_looming and position.turn == :monkey { return win - haste }
   if depth <= 0 and not is_looming { return judge.score(position.board) }
 
   var low = floor, high = ceiling
@@ -176,10 +202,10 @@ fn Search.value(edit self, position: Position, depth: Int, floor: Int, ceiling: 
     invariant if position.turn == :monkey {
       high == ceiling
         and low <= max(floor, quickest_victory)
-        and (i == 0 or low >= min(ceiling, -quickest_victory))
+        and (i == 0 or low >= min(ceiling, worst_score(position)))
     } else {
       low == floor
-        and high >= min(ceiling, -quickest_victory)
+        and high >= min(ceiling, worst_score(position))
         and (i == 0 or high <= max(floor, quickest_victory))
     }
 

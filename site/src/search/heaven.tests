@@ -29,9 +29,9 @@ test "there's no march once the duel is over" {
 }
 
 fn plain_minimax(position: Position, depth: Int) -> Int {
-  if position.ending() == :peaches_taken { return victory + position.incense }
-  if position.ending() is not none { return -victory - position.incense }
-  if threats.winning_move(position) is not none { return victory + position.incense - 1 }
+  if position.ending() == :peaches_taken { return victory + 100 * position.incense }
+  if position.ending() is not none { return -victory - 100 * position.incense }
+  if threats.winning_move(position) is not none { return victory + 100 * (position.incense - 1) }
   if depth <= 0 and threats.looming_win(position) is none { return judge.score(position.board) }
   scores = choices.all(position).map(move => plain_minimax(position.following(move), depth - 1))
   (if position.turn == :monkey { scores.max() } else { scores.min() }) else panic("no moves")
