@@ -15,7 +15,7 @@ test "Heaven still marches when nothing can save it" {
   position = arranged([("e4", 3), ("e5", 2), ("e6", 3)], turn: :heaven)
   verdict = choose(position, hopeless, 1) else panic("there are marches")
   expect position.allows(verdict.move)
-  expect (verdict.marches, verdict.fatal) == (30, 30)
+  expect (verdict.marches, verdict.fatal, verdict.positions) == (30, 30, 30)
 }
 
 test "Heaven springs a trap that's ready" {
