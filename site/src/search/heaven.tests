@@ -121,3 +121,14 @@ test "a search between two bounds gives the true value, or else the bound that i
     }
   }
 }
+
+test "one move deep, Heaven weighs one position for each march, however many are fatal" {
+  var kinds = Set<(Bool, Bool)>()
+  for seed in 0..100 {
+    verdict = choose(scattered(seed, :heaven), Skill { depth: 1, whim: 90 }, seed) else continue
+    expect verdict.positions == verdict.marches
+    kinds.add((verdict.fatal == 0, verdict.fatal == verdict.marches))
+  }
+
+  expect kinds.size == 3
+}
