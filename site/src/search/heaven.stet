@@ -55,7 +55,7 @@ pub fn choose(position: Position, skill: Skill, seed: Int) -> Verdict? {
   // However careless the commander, he only picks among the safe marches while there are any.
   candidates = if safe.is_empty() { marches[..] } else { safe[..] }
   fatal = marches.size - safe.size
-  var search = Search { positions: fatal }
+  var search = Search { positions: marches.size - candidates.size }
   move = candidates[search.best_index(position, candidates, skill, seed)]
   Verdict { move, marches: marches.size, fatal, positions: search.positions }
 }
