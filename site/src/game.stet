@@ -87,7 +87,10 @@ pub fn play(move: Move) {
 // continues, and never over one that another tab has saved since.
 fn play_computers_move(move: Move) {
   before = @session.to_saved()
-  if not @session.play(move) { return }
+  if not @session.play(move) {
+    panic("the computer's move is for the board that's on the page")
+  }
+
   after = @session.to_saved()
   if @trial is none {
     @saved_duel.change(it => if it == before { it = after })

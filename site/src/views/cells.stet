@@ -59,12 +59,12 @@ fn focus(target: Cell?) {
 }
 
 view Marker(offer: Offer) {
-  heading = 60 * (hex.direction_to(offer.move.from, offer.move.to) else 0)
+  direction = hex.direction_to(offer.move.from, offer.move.to) else panic("a move follows a line")
 
   <g class="marker {offer.outlook.name}" class.part={offer.move.kind is :split(_)}>
     if offer.move.kind is :push | :march {
       <circle r="15"/>
-      <path d="M-7 0H7M1-6 7 0 1 6" transform="rotate({heading})"/>
+      <path d="M-7 0H7M1-6 7 0 1 6" transform="rotate({60 * direction})"/>
     } else {
       <circle r="17"/>
       <text y="7">"{offer.strength}"</text>
