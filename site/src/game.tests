@@ -2,7 +2,7 @@ import random
 import test_tabs { BrowserTab, becomes_true, css, open_tab, wait }
 import ./play/duel { Duel }
 import ./reading {
-  banner, bodies, cells_with, click_cells, expect_board, markers, moves_made, open_duel,
+  banner, bodies, cells_with, click_cells, expect_board, guards, markers, moves_made, open_duel,
 }
 import ./rules/choices
 import ./rules/position { opening }
@@ -291,4 +291,27 @@ test "the computer's answer is saved, even if the move that it answers couldn't 
   wait(2s)
   tab.reload()
   expect moves_made(tab) == 3
+}
+
+// The other tests read what this build wrote, so they'd miss a change in how cells are numbered.
+test "what an earlier build saved still brings back its duel and its passed trials" {
+  tab = open_tab("/")
+  tab.store(:local, "passed", `["eyes","feast"]`)
+  made = [
+    `{"kind":{"split":3},"from":58,"to":60},{"kind":"merge","from":60,"to":58}`,
+    `{"kind":"march","from":13,"to":6},{"kind":"leap","from":58,"to":52}`,
+    `{"kind":"march","from":6,"to":13},{"kind":"push","from":52,"to":45}`,
+    `{"kind":"march","from":13,"to":6},{"kind":{"split":1},"from":45,"to":38}`,
+    `{"kind":"march","from":6,"to":13},{"kind":{"split":2},"from":45,"to":44}`,
+    `{"kind":"march","from":13,"to":6},{"kind":"gather","from":45,"to":45}`,
+  ]
+  players = `{"seat":"heaven","level":"fair"}`
+  tab.store(:local, "duel", `{"setup":` + players + `,"moves":[` + made.join(",") + "]}")
+  tab.reload()
+  expect bodies(tab) == "g3=12" and guards(tab) == "b2 c4 c5 d2 d3 d6 e3 e7 f3 f6 g4 g5"
+  expect moves_made(tab) == 12 and tab.is_visible("Your move")
+  click_cells(tab, "b2 c3")
+  expect tab.is_visible("Sun Wukong is thinking…")
+  tab.click("Learn by trials")
+  expect tab.texts(css("button:has(.passed) .numeral")) == ["1", "8"]
 }

@@ -49,3 +49,16 @@ test "the search that gives hints finds a solution to each trial" {
     expect can_force(start.following(hint), start.turn)
   }
 }
+
+test "following every hint wins each trial against the computer's defense" {
+  set_time_limit(120s)
+  start = each(Trial.all).start()
+  for seed in 0..3 {
+    var position = copy start
+    while rival.think(position, :hard, seed) is some(verdict) {
+      position = position.following(verdict.move())
+    }
+
+    expect position.ending()?.winner() == start.turn
+  }
+}
