@@ -9,6 +9,15 @@ A duel from *Journey to the West*, as a web page. Twelve guards ring the peach g
 
 It's written in Stet, whose pages are experimental. It has only been tried in Chromium.
 
+## Questions for the owner
+
+The spec is silent on these, and the first three can lose a player's moves.
+
+- **Should one duel replace another without asking?** The browser keeps one. New duel replaces it, and so does a move or an Undo in a tab that still shows an older duel. The page could ask first, keep several, or have every tab follow the same duel.
+- **Should there be a Redo?** Undo is saved at once, and holding U down unwinds the whole duel.
+- **Should a reload keep a trial in progress?** It goes back to the duel, which costs three of the player's moves at most.
+- **Should a hint give way to a choice that's made while it's on its way?** It picks its own piece and strength when it comes, so a click just then may make another move than was meant. It could just point at the cell.
+
 ## How to play
 
 Pick a piece, and then a marked cell. A number shows how much strength would land there, and the buttons beside the board send less. To merge, use a Merge or Gather button or tag, since clicking a double only picks it. The arrow keys and Enter work on the board, U undoes, and H gives a hint.
@@ -17,7 +26,7 @@ The Monkey King starts as one body of 12, and opens with two moves. After that, 
 
 - **Leap** in a straight line, over anything. Strength 1 goes up to three cells, 2 or 3 up to two, and anything heavier steps one.
 - **Split** off any whole part, as far as that part could leap.
-- **Merge** into a body that's in sight along a clear line, or stand still and **gather** all that are.
+- **Merge** into a body that's in sight along a clear line, or if two or more are, stand still and **gather** them all.
 - **Push** a row of guards back one cell, with 4 strength for each. They need an empty cell behind them.
 - **Surround.** A guard closes the side of a body that he touches and the two next to it, and the edge closes sides too. A body with all six closed is captured at once, even if it moved there itself.
 - **The Monkey King wins** with one body of 8 or more in the garden. **Heaven wins** by capturing 5 strength, or by lasting 20 of his moves.
@@ -37,9 +46,10 @@ A proof says nothing of a call that panics or never ends, unless that's ruled ou
 - **Strength on the board plus strength captured is always 12.** There are also always twelve guards, and none is in the garden.
 - **A move delivers just the strength that it sends.** Then every surrounded body is captured, and no other, and what's counted as captured is their strength. Which bodies count as surrounded is only tested.
 - **No double has less than one whole unit.** This is the type of a body's strength, and no move panics by trying to make one.
-- **Doubles that could merge into a win are never taken for harmless.** The check for a win in one move finds one just when there is one. At every level, if any allowed march would leave the Monkey King no such win, the computer chooses one that does. As the Monkey King, it takes such a win whenever there is one.
+- **Doubles that could merge into a win are never taken for harmless.** The check for a win in one move finds one just when there is one. At every level, if any allowed march would leave the Monkey King no such win, the computer chooses one that does. On either side, it takes a win in one move whenever there is one.
 - A body sees another along a line just when the cells between them are empty, however many they are.
 - The list of moves has every move that's allowed, and no other. Each move on offer is allowed, and its number is the strength that would stand there before any capture.
+- **The marks on the offers are true.** A move is marked as winning just when it wins. A move with no mark captures nothing, gives the Monkey King no win in one move if it's a march, and if it's his own, lets no march capture a body unless that body had no part in the move and was in danger already. The bodies that are listed as in danger are just those that a march could capture, except before his last move, when none is.
 - Whoever's turn it is has a move until the duel ends. Each of the Monkey King's moves burns incense, and Heaven never moves twice in a row.
 - **The computer answers with an allowed move** in every duel or trial that isn't over, and a duel accepts any allowed move. Its search ends, and can only panic by running out of stack or by overflowing its count of positions or visits. How long it takes isn't proved.
 - Alpha-beta gives minimax's score at every depth, and of the marches that leave no win in one move, none scores better than the one that's chosen by more than the level's whim, which is how far its commander may misjudge. That takes the judge's scores, and each level's depth and whim, as given.
@@ -52,15 +62,15 @@ The proofs stop at the page. None covers game.stet or the views, so none says th
 
 - What the rules allow: the board's geometry, how far each move goes, which bodies count as surrounded, the turns and the endings. The claims take these as given, so rules/model.tests writes them a second time, and compares the two on every move that can be written, in over a hundred positions.
 - How well the searches play. The judge's figures are worked out by hand, and each commander has to see a win that the one below him misses. The tree search is given wins and traps to find, and is checked by brute force when it's sure.
-- That each trial can be won against any defense, by which first moves, and that the search for a hint finds one.
-- That every allowed move is on offer, and the warnings on the offers.
-- All that the page shows and does. That includes a duel of 38 moves that's reloaded after each and then undone, two tabs at once, full storage, and searches that are overtaken.
+- That each trial can be won against any defense, by which first moves, and that following the hints wins it.
+- That every allowed move is on offer, and that each mark is drawn.
+- All that the page shows and does. That includes a duel of 38 moves that's reloaded after each and then undone, a save from an earlier build, two tabs at once, full storage, searches that are overtaken, and that no button appears under a click that was meant for another as a duel ends.
 
-Nothing tests how the music sounds, or thinking in a browser that can't start a worker.
+Nothing tests how the music sounds. Thinking in a browser that can't start a worker has only been tried by hand, and so has the time that it takes: about half a second for a move at Hard, on one machine.
 
 ### Checked as it runs
 
-Saved text is checked as it's read. If it isn't a saved duel, as when it names a double of no strength, the page starts a new one.
+Saved text is checked as it's read. If it isn't a saved duel, as when it names a double of no strength, the page starts a new one. Each of the computer's moves is checked against the board that's on the page, and one that isn't allowed there is a panic.
 
 ## The code
 

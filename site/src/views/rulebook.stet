@@ -19,7 +19,7 @@ pub view Rulebook(on.close, children: view()) {
         "Any body can throw off any whole part of itself as a double, as far as that double could leap. At least 1 stays behind."
       </Rule>
       <Rule title="Merge" row={[:body(2), :thread, :thread, :thread, :body(5)]}>
-        "A body can fly into any other that it sees along a clear line. Or it can stand still, and gather all that it sees at once."
+        "A body can fly into any other that it sees along a clear line. If it sees two or more, it can stand still and gather them all at once."
       </Rule>
       <Rule title="Push" row={[:body(8), :guard, :guard, :landing, :bare]}>
         "A body can shove a row of guards one cell, if it has 4 strength for each. They need an empty cell behind them, outside the garden."
