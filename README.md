@@ -9,18 +9,9 @@ A duel from *Journey to the West*, as a web page. Twelve guards ring the peach g
 
 It's written in Stet, whose pages are experimental. It has only been tried in Chromium.
 
-## Questions for the owner
-
-The spec is silent on these, and the first three can lose a player's moves.
-
-- **Should one duel replace another without asking?** The browser keeps one. New duel replaces it, and so does a move or an Undo in a tab that still shows an older duel. The page could ask first, keep several, or have every tab follow the same duel.
-- **Should there be a Redo?** Undo is saved at once, and holding U down unwinds the whole duel.
-- **Should a reload keep a trial in progress?** It goes back to the duel, which costs three of the player's moves at most.
-- **Should a hint give way to a choice that's made while it's on its way?** It picks its own piece and strength when it comes, so a click just then may make another move than was meant. It could just point at the cell.
-
 ## How to play
 
-Pick a piece, and then a marked cell. A number shows how much strength would land there, and the buttons beside the board send less. To merge, use a Merge or Gather button or tag, since clicking a double only picks it. The arrow keys and Enter work on the board, U undoes, and H gives a hint.
+Pick a piece, and then a marked cell. A number shows how much strength would land there, and the buttons beside the board send less. To merge, use a Merge or Gather button or tag, since clicking a double only picks it. The arrow keys and Enter work on the board, U undoes, R redoes, and H gives a hint.
 
 The Monkey King starts as one body of 12, and opens with two moves. After that, one guard marches one cell for each of his moves, unless none can. No guard may enter the garden.
 
@@ -31,7 +22,21 @@ The Monkey King starts as one body of 12, and opens with two moves. After that, 
 - **Surround.** A guard closes the side of a body that he touches and the two next to it, and the edge closes sides too. A body with all six closed is captured at once, even if it moved there itself.
 - **The Monkey King wins** with one body of 8 or more in the garden. **Heaven wins** by capturing 5 strength, or by lasting 20 of his moves.
 
-The browser keeps the duel and the trials that you've passed, but not a trial in progress. If two tabs play duels, the one that a person changed last is kept, with the computer's answers. Sound starts off.
+Sound starts off.
+
+### Hints, Undo and Redo
+
+- **A hint** picks its piece and strength, and points at the cell. If you pick a piece, put one down, choose a strength, move, undo or redo while it's on its way, it never shows, and you can ask for another at once.
+- **Undo** takes back your last move, with the computer's answers.
+- **Redo** puts back just what the last Undo took, at once and with no new thinking. If the computer hadn't answered yet, it answers now. Several Undos are redone in reverse order, as far as the duel's ending.
+- Any move that a person makes on the board forgets what could be redone, even if it's the same move, and so does starting afresh. Picking a piece or asking for a hint doesn't.
+- A trial has its own Redo, and leaves the waiting duel's alone.
+
+### What the browser keeps
+
+- It keeps one duel, with what can be redone in it, and the trials that you've passed. A reload drops a trial in progress. A duel that was saved before there was a Redo opens with nothing to redo.
+- If this tab's duel isn't over, and has something to undo or redo, the New duel dialog says that beginning will replace it, during a trial too. It takes no extra click.
+- If two tabs play duels, the one that a person changed last is kept, with the computer's answers. A move, an Undo and a Redo each count as a change.
 
 ## The two searches
 
