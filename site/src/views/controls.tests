@@ -1,5 +1,5 @@
 import test_tabs { becomes_true, css, open_tab, wait }
-import ../reading { bodies, cells_with, click_cells, moves_made, open_duel }
+import ../reading { bodies, cells_with, click_cells, markers, moves_made, open_duel }
 
 with test_tabs
 
@@ -36,6 +36,19 @@ test "a hint that's overtaken by a move never shows" {
   click_cells(tab, "e5")
   wait(1s)
   expect tab.count(css(".halo, .hint")) == 0
+}
+
+test "a hint that's overtaken by a choice of strength leaves that choice alone" {
+  tab = open_tab("/")
+  tab.click("Hint")
+  tab.click("Send 5")
+  wait(3s)
+  expect tab.count(css(".hint")) == 0 and markers(tab) == "h3=5 h4=5 i2=5 i4=5"
+  click_cells(tab, "h3")
+  expect bodies(tab) == "h3=5 i3=7"
+  tab.click("Hint")
+  wait(1s)
+  expect tab.count(css(".hint")) == 1
 }
 
 test "Play again starts the same kind of duel" {
