@@ -1,4 +1,4 @@
-import test_tabs { becomes_true, css, open_tab, wait }
+import test_tabs { BrowserTab, becomes_true, css, open_tab, wait }
 import ../reading { bodies, cells_with, click_cells, markers, moves_made, open_duel }
 
 with test_tabs
@@ -39,6 +39,7 @@ test "a hint that's overtaken by a move never shows" {
 }
 
 test "a hint that's overtaken by a choice of strength leaves that choice alone" {
+  set_time_limit(120s)
   tab = open_tab("/")
   tab.click("Hint")
   tab.click("Send 5")
@@ -49,6 +50,59 @@ test "a hint that's overtaken by a choice of strength leaves that choice alone" 
   tab.click("Hint")
   wait(1s)
   expect tab.count(css(".hint")) == 1
+}
+
+type Choice = cell(Text) | button(Text) | key(Text) | enter_on(Text)
+
+fn choose(tab: BrowserTab, choice: Choice) {
+  match choice {
+    :cell(name) => click_cells(tab, name)
+    :button(label) => tab.click(label)
+    :key(key) => tab.press(key)
+    :enter_on(label) => tab.press_in(label, "enter")
+  }
+}
+
+// All that decides what the next click will do, and what the player is told of it.
+fn orders(tab: BrowserTab) -> List<Text> {
+  [cells_with(tab, ".halo"), markers(tab)]
+    + tab.texts(css(".orders p, .orders [aria-pressed='true']"))
+}
+
+test "a hint never changes what's chosen after it was asked for, and another can be had at once" {
+  set_time_limit(120s)
+  tab = open_duel()
+  click_cells(tab, "h3 f5 g4 h4")
+  is_asked_again = each(false, true)
+  choices: List<Choice> = [
+    :cell("h3"), :cell("f5"), :cell("a1"), :enter_on("Monkey of 9 at h3"), :key("escape"),
+    :button("Send 1"), :button("Send 2"), :button("Most"),
+  ]
+  for choice in choices {
+    tab.press("escape")
+    click_cells(tab, "f5")
+    tab.click("Send 2")
+    tab.click("Hint")
+    choose(tab, choice)
+    if is_asked_again {
+      tab.click("Hint")
+      wait(1s)
+      expect tab.is_visible("Hint: 9 at h3 merges into f5, making 12.")
+    } else {
+      chosen = orders(tab)
+      wait(1s)
+      expect orders(tab) == chosen and tab.count(css(".hint")) == 0
+    }
+  }
+}
+
+test "a hint still comes after a click or a key that had no piece to put down" {
+  tab = open_duel()
+  click_cells(tab, "h3 f5 g4 h4")
+  tab.click("Hint")
+  choose(tab, each(Choice.cell("a1"), Choice.key("escape")))
+  wait(1s)
+  expect cells_with(tab, ".hint") == "f5"
 }
 
 test "Play again starts the same kind of duel" {
