@@ -66,13 +66,17 @@ pub fn click(cell: Cell) {
   }
 }
 
+// A hint that's on its way would overrule this choice, so it's dropped. If no piece is up, then
+// putting it down chooses nothing.
 pub fn pick(cell: Cell?) {
+  if cell is not none or @picked is not none { find_hint.stop() }
   @clicked = cell
   @portion = none
   @hint = none
 }
 
 pub fn set_portion(amount: Int?) {
+  find_hint.stop()
   @portion = amount
   @hint = none
 }
@@ -162,8 +166,8 @@ pub action find_hint() {
 
   if not @is_persons_turn { return }
   move = (await consult(@now, :hard)).move()
-  pick(move.from)
-  if move.kind is :split(part) { @portion = part }
+  @clicked = move.from
+  @portion = if move.kind is :split(part) { part } else { none }
   @hint = move
 }
 
