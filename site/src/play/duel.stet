@@ -1,4 +1,4 @@
-// A duel as the turns that have been played, so that it can be retold and taken back.
+// A duel as the turns that have been played, so that it can be retold, taken back and redone.
 import json { Json }
 import ../rules/hex { Cell }
 import ../rules/moves { Move }
@@ -11,10 +11,21 @@ pub data Travel { from: Cell, to: Cell }
 pub type Seat = monkey | heaven | both | neither
 Seat is Json
 
-pub type Duel { pub readonly position: Position, pub readonly turns: List<Turn> = [] }
+pub type Duel {
+  pub readonly position: Position,
+  pub readonly turns: List<Turn> = [],
+  // The turns that Undo has taken, in the order that they were played.
+  pub readonly undone: List<Turn> = [],
+}
   // Each turn was allowed, and led to the next position.
   claim every i, turn in @turns { turn.before.after(turn.move) == @position_after(i + 1) }
   claim @position.is_playable() and every turn in @turns { turn.before.is_playable() }
+  // What can be redone carries on from this position, by the rules.
+  claim if @undone.first() is some(next) { next.before == @position }
+  claim every turn in @undone { turn.before.is_playable() and turn.before.allows(turn.move) }
+  claim every i in 1..@undone.size {
+    @undone[i - 1].before.after(@undone[i - 1].move) == @undone[i].before
+  }
 
 // The position once this many turns had been played.
 pub spec fn Duel.position_after(self, count: Int) -> Position {
@@ -37,6 +48,7 @@ pub fn Duel.new(take start: Position) -> Duel {
 pub spec fn Duel.continues(self, earlier: Duel, move: Move) -> Bool {
   earlier.position.after(move) == @position
     and @turns == earlier.turns + [Turn { before: earlier.position, move }]
+    and @undone.is_empty()
 }
 
 // Returns false, and changes nothing, if the move isn't allowed.
@@ -46,6 +58,7 @@ pub fn Duel.play(edit self, move: Move) -> Bool {
 
   next = @position.after(move) else return false
   @turns.push(Turn { before: replace(edit @position, next), move })
+  @undone.clear()
   true
 }
 
@@ -59,12 +72,14 @@ pub fn Duel.can_take_back(self, seat: Seat) -> Bool {
   @last_turn_of(seat) is not none
 }
 
-// This is `later` as it stood just before the last move that a person in this seat made.
+// This is `later` as it stood just before the last move that a person in this seat made, with the
+// rest of it kept to be redone.
 pub spec fn Duel.undoes(self, later: Duel, seat: Seat) -> Bool {
   kept = @turns.size
   kept < later.turns.size
     and @turns == later.turns[..kept]
     and @position == later.position_after(kept)
+    and @undone == later.turns[kept..] + later.undone
     and every i in kept..later.turns.size { plays(seat, mover(later.turns[i].move)) == (i == kept) }
 }
 
@@ -77,7 +92,43 @@ pub fn Duel.take_back(edit self, seat: Seat) {
 
   last = @last_turn_of(seat) else return
   @position = @turns[last].before
+  @undone = @turns[last..] + @undone
   @turns.truncate(last)
+}
+
+pub fn Duel.can_redo(self) -> Bool { not @undone.is_empty() }
+
+// The computer is never left to move while there's something to redo, since its move would forget
+// that.
+pub spec fn Duel.waits_for(self, seat: Seat) -> Bool {
+  @undone.is_empty() or plays(seat, @position.turn)
+}
+
+// Puts back the move that the last Undo took, and the answers that it took with it.
+pub fn Duel.redo(edit self, seat: Seat) {
+  proved require @waits_for(seat)
+  claim if old @can_redo() { (old self).undoes(self, seat) } else { identical(self, old self) }
+  claim @waits_for(seat)
+
+  if not @can_redo() { return }
+  answers = @undone[1..].find_where(turn => plays(seat, turn.before.turn)) else @undone.size - 1
+  last = @undone[answers]
+  @position = last.before.following(last.move)
+  @turns.extend(@undone[..answers + 1])
+  @undone.remove_range(0, answers + 1)
+}
+
+// Makes these the moves that can be redone, as far as they're allowed.
+pub fn Duel.recall(edit self, listed: [Move]) {
+  claim @position == old @position and @turns == old @turns
+
+  var undone = List<Turn>(), reached = copy @position
+  for move in listed {
+    next = reached.after(move) else break
+    undone.push(Turn { before: replace(edit reached, next), move })
+  }
+
+  @undone = undone
 }
 
 // This duel's moves are the first of those listed.

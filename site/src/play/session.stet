@@ -3,7 +3,7 @@ import json { Json }
 import ../rules/moves { Move }
 import ../rules/position { opening }
 import ../search/rival { Level }
-import ./duel { Duel, Seat }
+import ./duel { Duel, Seat, plays }
 import ./trials { Trial }
 
 pub data Setup { seat: Seat = :monkey, level: Level = :easy }
@@ -16,6 +16,8 @@ pub type Session {
 }
   // Only its moves are saved, so the full duel has to start where `restore` does.
   claim @full_duel.position_after(0) == opening
+  claim @full_duel.waits_for(@chosen.seat)
+  claim if @attempt is some(attempt) { attempt.duel.waits_for(seat_in(attempt.trial)) }
   // Nothing that's done in a trial touches the duel that's waiting.
   claim every method {
     if old @attempt is not none or @attempt is not none {
@@ -30,7 +32,11 @@ pub fn Session.current(self) -> Duel { @attempt?.duel else @full_duel }
 // A trial is played against the best defense.
 pub fn Session.setup(self) -> Setup {
   trial = @attempt?.trial else return @chosen
-  Setup { seat: if trial.start().turn == :monkey { :monkey } else { :heaven }, level: :hard }
+  Setup { seat: seat_in(trial), level: :hard }
+}
+
+fn seat_in(trial: Trial) -> Seat {
+  if trial.start().turn == :monkey { :monkey } else { :heaven }
 }
 
 pub fn Session.trial_won(self) -> Trial? {
@@ -73,17 +79,49 @@ pub fn Session.take_back(edit self) {
   }
 }
 
+pub fn Session.redo(edit self) {
+  claim if (old @current()).can_redo() {
+    (old @current()).undoes(@current(), @setup().seat)
+  } else {
+    identical(self, old self)
+  }
+
+  claim @setup() == old @setup() and @attempt?.trial == (old @attempt)?.trial
+  claim never panics
+
+  seat = @setup().seat
+  if edit @attempt is some(attempt) { attempt.duel.redo(seat) } else { @full_duel.redo(seat) }
+}
+
+// Undo and then Redo gives back exactly the same duel or trial, with its whole history.
+pub proof fn redo_reverses_undo(session: Session) {
+  require session.current().can_take_back(session.setup().seat)
+  claim undone_and_redone(session) == session
+}
+
+spec fn undone_and_redone(session: Session) -> Session {
+  var changed = copy session
+  changed.take_back()
+  changed.redo()
+  changed
+}
+
 // A duel is saved as its moves, so no saved text can put a position on the board that the rules
 // couldn't reach.
-pub data Saved { setup: Setup = Setup {}, moves: List<Move> = [] }
+pub data Saved { setup: Setup = Setup {}, moves: List<Move> = [], undone: List<Move> = [] }
 Saved is Json
 Setup is Json
 
 pub fn Session.to_saved(self) -> Saved {
-  Saved { setup: @chosen, moves: @full_duel.turns.map(turn => turn.move) }
+  Saved {
+    setup: @chosen,
+    moves: @full_duel.turns.map(turn => turn.move),
+    undone: @full_duel.undone.map(turn => turn.move),
+  }
 }
 
-// Replays the moves as far as they're allowed.
+// Replays the moves as far as they're allowed. What was undone only counts if they all were, and
+// if it begins with a person's move.
 pub fn Saved.restore(self) -> Session {
   claim result.chosen == @setup and result.attempt is none
   claim result.full_duel.replays(@moves)
@@ -98,13 +136,15 @@ pub fn Saved.restore(self) -> Session {
     invariant restored.chosen == @setup and restored.attempt is none
     invariant restored.full_duel.turns.size == i and restored.full_duel.replays(@moves)
 
-    if not restored.play(move) { break }
+    if not restored.play(move) { return restored }
   }
 
+  if plays(@setup.seat, restored.full_duel.position.turn) { restored.full_duel.recall(@undone) }
   restored
 }
 
-// What's saved brings back the same players and the same duel, with every turn of its history.
+// What's saved brings back the same players and the same duel, with every turn of its history and
+// all that can be redone.
 pub proof fn saving_loses_nothing(session: Session) {
   spec restored = session.to_saved().restore()
   claim restored.chosen == session.chosen and restored.full_duel == session.full_duel

@@ -1,14 +1,15 @@
 import random
 import ../rules/choices
-import ../rules/position { Position }
+import ../rules/position { Position, move_of }
 
-// A duel as a plain stack of its positions, and who plays it.
-data Story { positions: List<Position>, seat: Seat }
+// A duel as a plain stack of its positions, who plays it, and that stack as each Undo found it.
+data Story { positions: List<Position>, seat: Seat, before_undos: List<List<Position>> = [] }
 
 fn Story.now(self) -> Position { @positions[@positions.size - 1] }
 
 fn Story.undone(self) -> Story? {
   var earlier = copy self
+  earlier.before_undos.push(@positions)
   while earlier.positions.size > 1 {
     _ = earlier.positions.pop()
     if @seat == :both or @seat.name == earlier.now().turn.name { return earlier }
@@ -17,7 +18,7 @@ fn Story.undone(self) -> Story? {
   none
 }
 
-test "moves, Undo, trials and reloads in any order agree with a stack of positions" (
+test "moves, Undo, Redo, trials and reloads in any order agree with a stack of positions" (
   setup: Setup,
   seed: u32,
 ) {
@@ -25,9 +26,9 @@ test "moves, Undo, trials and reloads in any order agree with a stack of positio
 
   // A trial's story goes on top of the full duel's.
   var stories: List<Story> = [Story { positions: [opening], seat: setup.seat }]
-  for _ in 0..120 {
+  for _ in 0..200 {
     top = stories.size - 1
-    match rng.below(20) {
+    match rng.below(28) {
       0 => {
         trial = Trial.all[rng.below(Trial.all.size)]
         session.begin_trial(trial)
@@ -43,21 +44,27 @@ test "moves, Undo, trials and reloads in any order agree with a stack of positio
         session = json.decode<Saved>(json.encode(session.to_saved())).restore()
         stories.truncate(1)
       }
-      5 | 6 => {
+      5..=10 => {
         session.take_back()
         if stories[top].undone() is some(earlier) { stories[top] = earlier }
+      }
+      11..=14 => {
+        session.redo()
+        if stories[top].before_undos.pop() is some(later) { stories[top].positions = later }
       }
       else => {
         now = stories[top].now()
         move = rng.choice(choices.all(now)) else continue
         expect session.play(move)
         stories[top].positions.push(now.following(move))
+        stories[top].before_undos.clear()
       }
     }
 
     (story, shown) = (stories[stories.size - 1], session.current())
     expect shown.turns.map(turn => turn.before) + [shown.position] == story.positions
     expect shown.can_take_back(story.seat) == (story.undone() is not none)
+    expect shown.can_redo() == not story.before_undos.is_empty()
     expect session.setup()
       == Setup { seat: story.seat, level: if stories.size > 1 { :hard } else { setup.level } }
   }
@@ -67,4 +74,21 @@ test "a saved duel stops at its first bad move, even if later ones would be allo
   step = choices.all(opening)[0]
   restored = Saved { moves: [Move { ..step, kind: :push }, step] }.restore()
   expect restored == Session(Setup {})
+}
+
+test "what's saved to be redone stops at its first bad move, and has to begin with a person's" {
+  (step, split) = (move_of(:leap, "i3", "h3"), move_of(:split(3), "h3", "f5"))
+  (march, bad) = (move_of(:march, "c3", "b2"), move_of(:leap, "h3", "e5"))
+  cases: List<(Saved, Int)> = [
+    (Saved { moves: [step], undone: [split, march] }, 2),
+    (Saved { moves: [step], undone: [split, bad, march] }, 1),
+    (Saved { moves: [step], undone: [bad, split] }, 0),
+    (Saved { moves: [step, bad], undone: [split] }, 0),
+    (Saved { moves: [step, split], undone: [march] }, 0),
+    (Saved { setup: Setup { seat: :both }, moves: [step, split], undone: [march] }, 1),
+    (Saved { setup: Setup { seat: :neither }, undone: [step] }, 0),
+  ]
+  for (saved, kept) in cases {
+    expect saved.restore().to_saved().undone == saved.undone[..kept]
+  }
 }
