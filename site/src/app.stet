@@ -15,10 +15,11 @@ import ./views/tally { Tally }
 import ./views/thoughts { Thoughts }
 
 type Sheet = new_duel | trials | rules
-type Shortcut = undo | hint | put_down
+type Shortcut = undo | redo | hint | put_down
 
 const commands = [
   Command { id: Shortcut.undo, label: "Undo", keys: "u" },
+  Command { id: Shortcut.redo, label: "Redo", keys: "r" },
   Command { id: Shortcut.hint, label: "Hint", keys: "h" },
   Command { id: Shortcut.put_down, label: "Put the piece down", keys: "escape" },
 ]
@@ -30,6 +31,7 @@ fn press(event: KeyEvent) {
   shortcut = @listener.press(event, commands) else return
   match shortcut {
     :undo => game.take_back()
+    :redo => game.redo()
     :hint => game.find_hint()
     :put_down => game.pick(none)
   }

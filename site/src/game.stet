@@ -32,6 +32,7 @@ pub live ending = @now.ending()
 pub live looming = threats.looming_win(@now)
 pub live is_persons_turn = @ending is none and plays(@setup.seat, @now.turn)
 pub live can_take_back = @current.can_take_back(@setup.seat)
+pub live can_redo = @current.can_redo()
 pub var is_paused = false
 
 // This is none unless the board got as it is by a move, so that nothing else is animated.
@@ -130,6 +131,13 @@ pub fn leave_trial() {
 pub fn take_back() {
   if not @can_take_back { return }
   @session.take_back()
+  save()
+  start_afresh()
+}
+
+pub fn redo() {
+  if not @can_redo { return }
+  @session.redo()
   save()
   start_afresh()
 }

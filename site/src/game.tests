@@ -128,6 +128,18 @@ test "a saved duel that's been tampered with can't conjure strength" {
   expect bodies(tab) == left
 }
 
+test "Redo can't conjure strength from a saved duel that's been tampered with" {
+  tab = open_duel()
+  click_cells(tab, "h3 f5 c3 b2")
+  for _ in 0..3 { tab.click("Undo") }
+  saved = tab.stored(:local, "duel") else panic("the duel was saved")
+  (amount, left) = each(("2", "f5=2 h3=10"), ("9", "h3=12"), ("0", "i3=12"))
+  tab.store(:local, "duel", saved.replace(`"split":3`, `"split":` + amount))
+  tab.reload()
+  for _ in 0..3 { tab.press("r") }
+  expect bodies(tab) == left and tab.is_disabled("Redo")
+}
+
 test "the Monkey King searches as hard as his level says" {
   (level, name, futures) = each(("Easy", "Stone Monkey", 12), ("Fair", "Sun Wukong", 200))
   tab = open_tab("/")
@@ -168,7 +180,7 @@ fn expect_shown(tab: BrowserTab, expected: Position, count: Int) {
   expect tab.texts(css(".figure"))[1] == "{12 - board.captured} free, {board.captured} captured"
 }
 
-test "the longest duel survives a reload after each move, and can be undone to its start" {
+test "the longest duel survives a reload after each move, and can be undone and redone" {
   set_time_limit(300s)
   played = long_duel(1)
   expect played.turns.size == 38 and played.position.board.captured > 0
@@ -190,6 +202,13 @@ test "the longest duel survives a reload after each move, and can be undone to i
   }
 
   expect tab.is_disabled("Undo")
+  for i, turn in played.turns {
+    tab.press("r")
+    if i % 6 == 0 { tab.reload() }
+    expect_shown(tab, turn.before.following(turn.move), i + 1)
+  }
+
+  expect tab.is_disabled("Redo")
 }
 
 test "a reload keeps the level and the side, and Undo can't reach the computer's opening" {
@@ -222,6 +241,17 @@ test "two tabs play their own duels, and the one that changed last is kept" {
   click_cells(second, "h2")
   first.reload()
   expect bodies(first) == "h2=12"
+}
+
+test "Redo is a person's change, so it's kept over another tab's duel and its computer's answer" {
+  tab = open_duel()
+  click_cells(tab, "i2 h2")
+  tab.click("Undo")
+  other = open_duel(seat: "Be the Monkey King")
+  click_cells(other, "h3 f5")
+  tab.click("Redo")
+  wait(2s)
+  expect moves_made(other) == 3 and bodies(open_tab("/")) == "h2=12"
 }
 
 test "the duel goes on when the browser has no room to save it, and is saved once it has" {
@@ -309,7 +339,7 @@ test "what an earlier build saved still brings back its duel and its passed tria
   tab.store(:local, "duel", `{"setup":` + players + `,"moves":[` + made.join(",") + "]}")
   tab.reload()
   expect bodies(tab) == "g3=12" and guards(tab) == "b2 c4 c5 d2 d3 d6 e3 e7 f3 f6 g4 g5"
-  expect moves_made(tab) == 12 and tab.is_visible("Your move")
+  expect moves_made(tab) == 12 and tab.is_visible("Your move") and tab.is_disabled("Redo")
   click_cells(tab, "b2 c3")
   expect tab.is_visible("Sun Wukong is thinking…")
   tab.click("Learn by trials")

@@ -14,6 +14,14 @@ pub view Controls() {
         <Icon name={icons.undo_2}/>"Undo"
       </button>
       <button
+        data-tip="Put back what Undo took"
+        data-tip-keys="R"
+        disabled={not game.can_redo}
+        on.click={game.redo()}
+      >
+        <Icon name={icons.redo_2}/>"Redo"
+      </button>
+      <button
         data-tip="Ask for a good move"
         data-tip-keys="H"
         disabled={not game.is_persons_turn}

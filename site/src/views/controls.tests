@@ -1,5 +1,7 @@
 import test_tabs { BrowserTab, becomes_true, css, open_tab, wait }
-import ../reading { bodies, cells_with, click_cells, markers, moves_made, open_duel }
+import ../reading {
+  banner, bodies, cells_with, click_cells, guards, markers, moves_made, open_duel,
+}
 
 with test_tabs
 
@@ -16,6 +18,89 @@ test "Undo takes back a move with its answer, whether or not that has come yet" 
   tab.press("u")
   tab.press("u")
   expect bodies(tab) == "i3=12" and tab.is_disabled("Undo")
+}
+
+fn incense(tab: BrowserTab) -> Text { tab.texts(css(".figure"))[2] }
+
+test "Redo puts back each move with the same answer, at once, and across a reload" {
+  tab = open_tab("/")
+  expect tab.is_disabled("Redo")
+  click_cells(tab, "h3 f5")
+  wait(2s)
+  (posts, story) = (guards(tab), tab.texts(css(".chronicle li")))
+  for _ in 0..2 { tab.click("Undo") }
+  expect (bodies(tab), incense(tab)) == ("i3=12", "20 moves left")
+  tab.click("Redo")
+  expect (bodies(tab), incense(tab)) == ("h3=12", "19 moves left")
+  tab.reload()
+  tab.click("Redo")
+  for _ in 0..2 {
+    expect (bodies(tab), incense(tab), guards(tab)) == ("f5=3 h3=9", "18 moves left", posts)
+    expect tab.texts(css(".chronicle li")) == story and story.size == 3
+    expect tab.is_disabled("Redo") and tab.is_visible("Your move")
+    wait(2s)
+  }
+}
+
+test "the computer answers a move that's redone, if it hadn't before the Undo" {
+  tab = open_tab("/")
+  click_cells(tab, "h3 f5")
+  wait(each(0ms, 705ms))
+  for label in ["Undo", "Undo", "Redo"] { tab.click(label) }
+  tab.reload()
+  tab.click("Redo")
+  expect tab.is_visible("Mighty Spirit is thinking…") and moves_made(tab) == 2
+  wait(5s)
+  expect tab.is_visible("Your move") and moves_made(tab) == 3 and tab.is_disabled("Redo")
+  tab.reload()
+  expect moves_made(tab) == 3
+}
+
+test "Redo goes as far as the ending, and any move or a fresh start forgets it" {
+  tab = open_duel()
+  click_cells(tab, "h3 g3 g4 h3")
+  tab.click("Undo")
+  expect bodies(tab) == "g3=12" and tab.is_visible("12 free, 0 captured")
+  tab.press("r")
+  expect banner(tab).starts_with("Heaven wins") and tab.is_visible("0 free, 12 captured")
+  for _ in 0..2 { tab.click("Undo") }
+  expect tab.is_enabled("Redo")
+  match each("another move", "the same move", "a new duel") {
+    "another move" => click_cells(tab, "h4")
+    "the same move" => click_cells(tab, "g3")
+    else => for label in ["New duel", "Begin"] { tab.click(label) }
+  }
+
+  expect tab.is_disabled("Redo")
+  tab.reload()
+  expect tab.is_disabled("Redo")
+}
+
+test "a pick or a hint doesn't forget what can be redone, and Redo drops a hint that's on its way" {
+  tab = open_duel()
+  click_cells(tab, "h3 f5 g4 h4 f5 e5")
+  tab.click("Undo")
+  click_cells(tab, "f5")
+  tab.click("Send 2")
+  tab.click("Hint")
+  wait(each(0ms, 1s))
+  tab.click("Redo")
+  wait(1s)
+  expect bodies(tab) == "e5=3 h3=9" and tab.count(css(".halo, .hint")) == 0
+}
+
+test "R does nothing when there's nothing to redo" {
+  tab = open_duel()
+  click_cells(tab, "h3 f5 g4 h4")
+  tab.press("h")
+  tab.press("r")
+  wait(1s)
+  expect cells_with(tab, ".hint") == "f5" and moves_made(tab) == 3
+}
+
+test "a duel that's watched has neither Undo nor Redo" {
+  tab = open_duel(seat: "Watch")
+  expect tab.texts(css(".sidebar button")) == ["Pause"]
 }
 
 test "a hint picks the piece and points at the cell, but leaves the move to be made" {

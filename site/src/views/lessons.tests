@@ -97,3 +97,19 @@ test "the computer lets a capture be seen before it answers" {
   wait(500ms)
   expect moves_made(tab) == 2
 }
+
+test "a trial has its own Redo, and leaves the waiting duel's alone" {
+  tab = open_duel()
+  click_cells(tab, "h3 f5")
+  tab.click("Undo")
+  open_trial(tab, "Fiery Eyes")
+  expect tab.is_disabled("Redo")
+  click_cells(tab, "e9")
+  for label in ["Merge into e5 (8)", "Undo", "Redo"] { tab.click(label) }
+  expect bodies(tab) == "e5=8 i3=4" and tab.is_visible("Next trial")
+  tab.click("Undo")
+  if each(true, false) { tab.click("Back to the duel") } else { tab.reload() }
+  expect bodies(tab) == "h3=12"
+  tab.click("Redo")
+  expect bodies(tab) == "f5=3 h3=9" and tab.is_disabled("Redo")
+}
