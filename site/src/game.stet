@@ -25,6 +25,7 @@ pub live passed = @saved_passes.value
 pub live trial = @session.attempt?.trial
 pub live is_trial_won = @session.trial_won() is not none
 pub live chosen_setup = @session.chosen
+pub live has_unfinished_duel = @session.has_unfinished_duel()
 pub live setup = @session.setup()
 pub live current = @session.current()
 pub live now = @current.position

@@ -44,6 +44,12 @@ pub fn Session.trial_won(self) -> Trial? {
   if duel.position.ending()?.winner() == trial.start().turn { trial } else { none }
 }
 
+// Whether a new duel would replace one that isn't over, and that a person has moves in.
+pub fn Session.has_unfinished_duel(self) -> Bool {
+  @full_duel.position.ending() is none
+    and (@full_duel.can_take_back(@chosen.seat) or @full_duel.can_redo())
+}
+
 pub fn Session.begin_trial(edit self, trial: Trial) {
   proof trials.starts_playable(trial)
   @attempt = Attempt { trial, duel: Duel(trial.start()) }

@@ -18,3 +18,4 @@
 .options button[aria-pressed="true"] { border-color: var(--gold); background: #f6c45322 }
 .faces { display: flex }
 small { color: var(--faint); font-weight: 400 }
+p { margin: 0; color: var(--peach) }

@@ -50,6 +50,7 @@ pub view NewDuel(on.close) {
           </button>
         }
       </div>
+      if game.has_unfinished_duel { <p>"Beginning will replace your unfinished duel."</p> }
       <footer>
         <button type="button" on.click={on.close()}>"Cancel"</button>
         <button class="primary">"Begin"</button>
