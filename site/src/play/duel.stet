@@ -4,6 +4,8 @@ import ../rules/hex { Cell }
 import ../rules/moves { Move }
 import ../rules/position { Position, Side, mover }
 
+part proofs/duel
+
 pub data Turn { before: Position, move: Move }
 pub data Travel { from: Cell, to: Cell }
 
@@ -118,12 +120,23 @@ pub fn Duel.redo(edit self, seat: Seat) {
   @undone.remove_range(0, answers + 1)
 }
 
+// What can be redone is the listed moves, up to the first that isn't allowed.
+pub spec fn Duel.recalls(self, listed: [Move]) -> Bool {
+  furthest = if @undone.last() is some(last) { last.before.after(last.move) } else { @position }
+  @undone.size <= listed.size
+    and (every i, turn in @undone { turn.move == listed[i] })
+    and if listed.get(@undone.size) is some(next) { furthest?.allows(next) == false }
+}
+
 // Makes these the moves that can be redone, as far as they're allowed.
 pub fn Duel.recall(edit self, listed: [Move]) {
-  claim @position == old @position and @turns == old @turns
+  claim @position == old @position and @turns == old @turns and @recalls(listed)
+  claim never panics
 
   var undone = List<Turn>(), reached = copy @position
-  for move in listed {
+  for i, move in listed {
+    invariant undone.size == i and every j, turn in undone { turn.move == listed[j] }
+
     next = reached.after(move) else break
     undone.push(Turn { before: replace(edit reached, next), move })
   }
@@ -134,18 +147,6 @@ pub fn Duel.recall(edit self, listed: [Move]) {
 // This duel's moves are the first of those listed.
 pub spec fn Duel.replays(self, listed: [Move]) -> Bool {
   @turns.size <= listed.size and every i, turn in @turns { turn.move == listed[i] }
-}
-
-pub proof fn same_moves_tell_the_same_story(one: Duel, other: Duel, listed: [Move], count: Int) {
-  require one.replays(listed) and other.replays(listed)
-  require one.position_after(0) == other.position_after(0)
-  require 0 <= count <= min(one.turns.size, other.turns.size)
-  claim one.position_after(count) == other.position_after(count)
-  claim every i in 0..count { one.turns[i] == other.turns[i] }
-
-  if count > 0 {
-    same_moves_tell_the_same_story(one, other, listed, count - 1)
-  }
 }
 
 // The bodies that this turn captured, with their strengths.

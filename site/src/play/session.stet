@@ -102,14 +102,26 @@ pub fn Session.redo(edit self) {
 // Undo and then Redo gives back exactly the same duel or trial, with its whole history.
 pub proof fn redo_reverses_undo(session: Session) {
   require session.current().can_take_back(session.setup().seat)
-  claim undone_and_redone(session) == session
+  claim redone(taken_back(session)) == session
+
+  spec earlier = taken_back(session)
+  spec again = redone(earlier)
+  duel.undo_loses_nothing(
+    earlier.current(),
+    session.current(),
+    again.current(),
+    session.setup().seat,
+  )
 }
 
-spec fn undone_and_redone(session: Session) -> Session {
-  var changed = copy session
-  changed.take_back()
-  changed.redo()
-  changed
+fn taken_back(take session: Session) -> Session {
+  session.take_back()
+  session
+}
+
+fn redone(take session: Session) -> Session {
+  session.redo()
+  session
 }
 
 // A duel is saved as its moves, so no saved text can put a position on the board that the rules
@@ -135,12 +147,20 @@ pub fn Saved.restore(self) -> Session {
     not result.full_duel.position.allows(next)
   }
 
+  claim if result.full_duel.turns.size == @moves.size
+      and plays(@setup.seat, result.full_duel.position.turn) {
+    result.full_duel.recalls(@undone)
+  } else {
+    not result.full_duel.can_redo()
+  }
+
   claim never panics
 
   var restored = Session(@setup)
   for i, move in @moves {
     invariant restored.chosen == @setup and restored.attempt is none
     invariant restored.full_duel.turns.size == i and restored.full_duel.replays(@moves)
+    invariant not restored.full_duel.can_redo()
 
     if not restored.play(move) { return restored }
   }
@@ -160,6 +180,9 @@ pub proof fn saving_loses_nothing(session: Session) {
     restored.full_duel,
     session.to_saved().moves,
     restored.full_duel.turns.size,
+  )
+  duel.same_moves_are_redone_alike(
+    session.full_duel, restored.full_duel, restored.full_duel.undone.size,
   )
 }
 
