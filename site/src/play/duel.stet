@@ -134,9 +134,7 @@ pub fn Duel.recall(edit self, listed: [Move]) {
   claim never panics
 
   var undone = List<Turn>(), reached = copy @position
-  for i, move in listed {
-    invariant undone.size == i and every j, turn in undone { turn.move == listed[j] }
-
+  for move in listed {
     next = reached.after(move) else break
     undone.push(Turn { before: replace(edit reached, next), move })
   }

@@ -28,15 +28,9 @@ pub proof fn undo_loses_nothing(earlier: Duel, one: Duel, other: Duel, seat: Sea
   require earlier.undoes(other, seat) and other.waits_for(seat)
   claim one == other
 
-  spec kept = earlier.turns.size
-  prove if one.can_redo() { earlier.undone[one.turns.size - kept] == one.undone[0] }
-  prove if other.can_redo() { earlier.undone[other.turns.size - kept] == other.undone[0] }
-  prove every i in kept..one.turns.size { earlier.undone[i - kept] == one.turns[i] }
-  prove every i in kept..other.turns.size { earlier.undone[i - kept] == other.turns[i] }
-  prove one.turns.size == other.turns.size
   prove one.turns == other.turns
   prove one.undone == other.undone
+
   spec last = one.turns[one.turns.size - 1]
   prove last.before.after(last.move) == one.position
-  prove last.before.after(last.move) == other.position
 }
