@@ -24,6 +24,14 @@ test "a march is marked if it would open a winning merge, or would capture" {
   expect markers(tab, selector: selector) == cell
 }
 
+test "a march that would let the doubles win carries the caution badge, and a safe one doesn't" {
+  tab = open_duel()
+  click_cells(tab, "h3 f5 g4")
+  expect markers(tab) == "h4" and markers(tab, selector: ".caution") == "h4"
+  click_cells(tab, "c4")
+  expect markers(tab) == "b3 b4" and markers(tab, selector: ".caution") == ""
+}
+
 test "a merge that Heaven could punish is marked on a phone too" {
   tab = open_blank_tab()
   tab.add_touch_screen()
