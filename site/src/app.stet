@@ -3,6 +3,7 @@ import widgets/shortcuts { Command }
 import widgets/tooltips
 import ./game
 import ./music
+import ./thinker { AnyBrowser, Device }
 import ./views/banner { Banner }
 import ./views/chronicle { Chronicle }
 import ./views/controls { Controls }
@@ -13,6 +14,8 @@ import ./views/rulebook { Rulebook }
 import ./views/stage { Stage }
 import ./views/tally { Tally }
 import ./views/thoughts { Thoughts }
+
+with Device = AnyBrowser {}
 
 type Sheet = new_duel | trials | rules
 type Shortcut = undo | redo | hint | put_down

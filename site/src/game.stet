@@ -1,6 +1,5 @@
 // The duel that's on the page, and the move that's being put together.
 import storage
-import worker
 import ./play/duel { Turn, plays }
 import ./play/offers
 import ./play/session { Saved, Session, Setup }
@@ -10,6 +9,7 @@ import ./rules/moves { Move }
 import ./rules/position { Position }
 import ./rules/threats
 import ./search/rival { Level, Verdict }
+import ./thinker
 
 // The computer waits this long before it thinks, so that the last move can be seen.
 const pause = 700ms
@@ -182,7 +182,7 @@ pub action find_hint() {
 
 fn consult(take position: Position, level: Level) -> Verdict {
   seed = Random.below(1_000_000)
-  answer = await worker.run(() => rival.think(position, level, seed))
+  answer = await thinker.in_worker(position, level, seed)
 
   // If no worker can be started, it's better to hold up the page than to abandon the duel.
   verdict = answer else rival.think(position, level, seed)
