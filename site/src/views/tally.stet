@@ -13,7 +13,9 @@ pub view Tally() {
   <dl class="tally">
     <div>
       <dt>"Strongest in the garden"</dt>
-      <dd class="figure">"{@gathered} of {goal}"</dd>
+      <dd class="figure">
+        if @gathered > goal { "{@gathered} ({goal} needed)" } else { "{@gathered} of {goal}" }
+      </dd>
       <dd class="gauge"><Peaches ripe={@gathered}/></dd>
     </div>
     <div>
