@@ -33,6 +33,9 @@ body {
   --secondary: #2f4585;
   --border: #31447a;
 
+  display: grid;
+  grid-template: auto 1fr / minmax(0, 1fr);
+  min-height: 100dvh;
   max-width: 86rem;
   margin-inline: auto;
   padding: 0.9rem 1.5rem;
@@ -51,7 +54,7 @@ main {
   margin-top: 0.9rem;
 }
 
-.sidebar { display: grid; gap: 0.8rem }
+.sidebar { display: flex; flex-direction: column; gap: 0.8rem; align-self: stretch }
 .sidebar section > h2 { margin: 0 0 0.2rem; color: var(--gold); font-size: 1.05rem }
 
 /* A cell's tooltip lies over its neighbors, and mustn't take their clicks. */
@@ -60,7 +63,7 @@ main {
 /* On a narrow screen the board goes between the status and the rest of the sidebar. */
 @media (max-width: 56rem) {
   .page { padding-inline: 0.8rem }
-  main { grid-template-columns: minmax(0, 1fr); gap: 0.7rem }
+  main { grid-template-columns: minmax(0, 1fr); gap: 0.7rem; align-content: start }
   .masthead .row { gap: 0.25rem }
   .sidebar { display: contents }
   .banner { order: -2 }

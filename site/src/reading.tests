@@ -17,6 +17,13 @@ pub fn click_cells(tab: BrowserTab, names: Str) {
   for name in names.words() { tab.click(css("#cell-{at(name)}")) }
 }
 
+// Doubles of 3 stand at e5, f4, f5 and h4, and the one at e5 is picked. It can gather 9 and win.
+pub fn open_crowded_garden() -> BrowserTab {
+  tab = open_duel()
+  click_cells(tab, "h3 f5 c3 b2 h3 h4 b2 c3 h4 f4 c3 b2 f4 e5 b2 c3 h4 f4 c3 b2 e5")
+  tab
+}
+
 // The rows are 62 apart, and each is centered, with its cells 72 apart.
 fn drawn_at(name: Str) -> Text {
   row = Int(name[0]) - Int('e')
