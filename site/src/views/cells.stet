@@ -61,7 +61,11 @@ fn focus(target: Cell?) {
 view Marker(offer: Offer) {
   direction = hex.direction_to(offer.move.from, offer.move.to) else panic("a move follows a line")
 
-  <g class="marker {offer.outlook.name}" class.part={offer.move.kind is :split(_)}>
+  <g
+    class="marker {offer.outlook.name}"
+    class.part={offer.move.kind is :split(_)}
+    transform="translate(0 -8)"
+  >
     if offer.move.kind is :push | :march {
       <circle r="15"/>
       <path d="M-7 0H7M1-6 7 0 1 6" transform="rotate({60 * direction})"/>

@@ -1,4 +1,4 @@
-.strength {
+.strength text {
   fill: #fff7e0;
   font: 700 17px var(--font-sans);
   text-anchor: middle;

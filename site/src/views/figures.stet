@@ -12,19 +12,13 @@ table bulk(strength: Int) -> F64 {
   else  => 1.1
 }
 
-pub view Body(strength: Int) {
-  <g transform="translate(0 -3) scale({bulk(strength)})"><Monkey is_plumed={strength >= 4}/></g>
-  <rect
-    x="-14"
-    y="14"
-    width="28"
-    height="21"
-    rx="10"
-    fill="#b5231c"
-    stroke="#ffd977"
-    stroke-width="1.5"
-  />
-  <text class="strength" y="30.5">"{strength}"</text>
+// On the board, a body's strength is moved aside to make room for its cell's name.
+pub view Body(strength: Int, aside: Int = 0) {
+  <g transform="translate(0 -8) scale({bulk(strength)})"><Monkey is_plumed={strength >= 4}/></g>
+  <g class="strength" transform="translate({aside} 18)">
+    <rect x="-12.5" y="-9" width="25" height="18" rx="9" fill="#b5231c" stroke="#ffd977"/>
+    <text y="6">"{strength}"</text>
+  </g>
 }
 
 pub view Portrait(side: Side) {
@@ -54,7 +48,7 @@ pub view Monkey(is_plumed: Bool) {
         <circle cx="24" cy="1" r="3.5" fill="#ffd9b0" stroke="none"/>
       </g>
     }
-    <circle r="23" fill="#e39a2d"/>
+    <circle class="face" r="23" fill="#e39a2d"/>
     <path
       d="M0-8C8-17 20-11 18 2 17 12 9 20 0 20-9 20-17 12-18 2-20-11-8-17 0-8Z"
       fill="#fff3dc"
@@ -99,7 +93,7 @@ pub view Guard() {
     <path d="M-18 18q3 4 6 0m24 0q3 4 6 0" fill="none" stroke="#b9d7fb"/>
     <circle cy="21" r="4.5" fill="#dce9fb"/>
     <path d="M-15-8-20 11Q0 17 20 11L15-8Z" fill="#8fb4e6"/>
-    <rect x="-11" y="-10" width="22" height="24" rx="10" fill="#f6e4cf"/>
+    <rect class="face" x="-11" y="-10" width="22" height="24" rx="10" fill="#f6e4cf"/>
     <path d="M0-27C-3-38-13-35-16-26-11-29-6-29 0-24Z" fill="#7fe3df"/>
     <path d="M-17-6Q-16-21-3-23L0-30 3-23Q16-21 17-6 7-10 0-4-7-10-17-6Z" fill="#dce9fb"/>
     <circle cy="-14" r="2.8" fill="#4a82d0" stroke="none"/>

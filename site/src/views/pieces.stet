@@ -4,7 +4,7 @@ import ../play/duel { Travel, Turn }
 import ../rules/board { Board }
 import ../rules/hex { Cell }
 import ./figures { Body, Guard, Hair }
-import ./geometry { place, x, y }
+import ./geometry { beside, place, x, y }
 
 pub view Pieces(board: Board, just_played: Turn?) {
   live travels = just_played?.travels() else []
@@ -14,7 +14,9 @@ pub view Pieces(board: Board, just_played: Turn?) {
   <g aria-hidden="true">
     for cell in board.guards() {
       <g class="guard" transform={place(cell)}>
-        <Arriving cell={cell} travels={@arrivals}><Guard/></Arriving>
+        <Arriving cell={cell} travels={@arrivals}>
+          <g transform="translate(0 -5)"><Guard/></g>
+        </Arriving>
       </g>
     }
     if just_played is some(turn) and @is_union {
@@ -22,9 +24,12 @@ pub view Pieces(board: Board, just_played: Turn?) {
         <Absorbed travel={travel} strength={turn.before.board.strength(travel.from)}/>
       }
     }
-    for cell in board.bodies() {
+    // The lower ones are drawn first, so that no plume crosses the strength of the body above.
+    for cell in reverse board.bodies() {
       <g class="body" transform={place(cell)}>
-        <Arriving cell={cell} travels={@arrivals}><Body strength={board.strength(cell)}/></Arriving>
+        <Arriving cell={cell} travels={@arrivals}>
+          <Body strength={board.strength(cell)} aside={beside}/>
+        </Arriving>
       </g>
     }
     for (cell, strength) in just_played?.captives() else [] key cell {

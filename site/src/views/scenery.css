@@ -8,7 +8,6 @@ polygon { stroke-linejoin: round }
 .ring-2 { color: #334e8f }
 .ring-1, .ring-0 { color: #23765f }
 .tile polygon { fill: currentColor; stroke: currentColor; stroke-width: 3 }
-.tile text { fill: #ffffff66; font-size: 10px; text-anchor: middle }
 
 .star, .moon { fill: #fdeec4 }
 .moon { filter: drop-shadow(0 0 14px #fdeec488) }

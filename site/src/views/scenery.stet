@@ -16,8 +16,7 @@ pub view Scenery() {
     for cell in hex.cells {
       <g transform={geometry.place(cell)} class="tile ring-{hex.ring(cell)}">
         <polygon points={geometry.hexagon}/>
-        if hex.is_garden(cell) { <g transform="translate(0 -3) scale(0.9)"><Peach/></g> }
-        <text y="29">{hex.name(cell)}</text>
+        if hex.is_garden(cell) { <g transform="translate(0 -8) scale(0.9)"><Peach/></g> }
       </g>
     }
   </g>

@@ -2,6 +2,7 @@
 import ../game
 import ./cells { Cells }
 import ./finale { Finale }
+import ./names { Names }
 import ./omens { Omens }
 import ./pieces { Pieces }
 import ./scenery { Scenery }
@@ -13,6 +14,7 @@ pub view Stage() {
       <Omens/>
       // A new key for each move starts its animations afresh.
       <Pieces key={game.current.turns.size} board={game.now.board} just_played={game.just_played}/>
+      <Names board={game.now.board}/>
       <Cells/>
       <Finale position={game.now}/>
     </svg>
