@@ -19,8 +19,8 @@
 .part > circle { fill: #0d1630dd; stroke: currentColor; stroke-dasharray: 6 4 }
 .part text { fill: currentColor }
 
-.tag rect { fill: currentColor; stroke: var(--night); stroke-width: 2 }
-.tag text { fill: var(--night); font-size: 12px }
+.tag rect { fill: currentColor; stroke: var(--night); stroke-width: 1 }
+.tag text { fill: var(--night); font-size: 11.5px }
 
 /* A finger that means to pick a double could hit its tag, so it gets the buttons instead. */
 @media (pointer: coarse) {

@@ -90,8 +90,8 @@ view UnionTag(offer: Offer) {
     role="presentation"
     on.click={game.play(offer.move)}
   >
-    <rect x="-32" y="-30" width="64" height="21" rx="10.5"/>
-    <text y="-15.5">
+    <rect x="-32" y="-33.5" width="64" height="14" rx="7"/>
+    <text y="-22.7">
       "{if offer.move.kind is :gather { "Gather" } else { "Merge" }} {offer.strength}"
     </text>
   </g>

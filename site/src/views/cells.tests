@@ -1,10 +1,10 @@
 import json
 import random
-import test_tabs { css, open_blank_tab }
+import test_tabs { BrowserTab, css, open_blank_tab }
 import ../play/offers
 import ../play/session { Session, Setup }
 import ../rules/choices
-import ../reading { click_cells, markers, open_duel }
+import ../reading { click_cells, markers, open_crowded_garden, open_duel }
 
 with test_tabs
 
@@ -72,4 +72,40 @@ test "each dangerous move has a mark on the cell or the button that makes it, an
       expect tab.is_visible(css("{control} .caution")) == (offer.outlook is :exposed | :doomed)
     }
   }
+}
+
+fn expect_tags_cover_nothing(tab: BrowserTab) {
+  tab.set_reduced_motion(true)
+  for width in [1280, 390] {
+    tab.resize(width, 800)
+    kept_clear = tab.bounding_boxes(css(".stage :is(.face, .strength, .name, .marker)"))
+    for tag in tab.bounding_boxes(css(".tag")) {
+      expect not kept_clear.any(box => box.overlaps(tag))
+    }
+  }
+}
+
+test "no tag covers a face, a strength, a name or an offer in a crowded garden" {
+  set_time_limit(120s)
+  tab = open_crowded_garden()
+  expect tab.texts(css(".tag")) == ["Gather 9", "Merge 6", "Merge 6"]
+  expect_tags_cover_nothing(tab)
+}
+
+test "no tag covers anything, whatever the size of the body that it's on" {
+  set_time_limit(120s)
+  tab = open_duel()
+  tab.click("Send {each(1, 3, 7, 11)}")
+  click_cells(tab, "h3 i3")
+  expect_tags_cover_nothing(tab)
+}
+
+test "the winning tag, which a touch screen keeps, covers nothing there either" {
+  set_time_limit(120s)
+  tab = open_blank_tab()
+  tab.add_touch_screen()
+  tab.visit("/")
+  for label in ["New duel", "Play with a friend", "Begin"] { tab.click(label) }
+  click_cells(tab, "h3 f5 g4 h4 h3")
+  expect_tags_cover_nothing(tab)
 }

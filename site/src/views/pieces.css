@@ -3,6 +3,13 @@
 .drifting { color: var(--gold) }
 .ripple { fill: none; stroke: var(--gold); stroke-width: 4 }
 
+/* A body ducks under its tag. A touch screen only shows the tag that wins. */
+.tagged-to-win :global(.head) { transform: translateY(-3px) scale(0.65) }
+
+@media not (pointer: coarse) {
+  .tagged :global(.head) { transform: translateY(-3px) scale(0.65) }
+}
+
 @media (prefers-reduced-motion: no-preference) {
   .sliding { animation: slide 0.45s ease-in-out }
   .tumbling { animation: tumble 0.45s linear }

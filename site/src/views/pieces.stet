@@ -1,12 +1,13 @@
 // The guards and the Monkey King's bodies. Each is drawn where it now stands, and a style sheet
 // plays the last move by sliding it in from where it was.
 import ../play/duel { Travel, Turn }
+import ../play/offers { Offer }
 import ../rules/board { Board }
 import ../rules/hex { Cell }
 import ./figures { Body, Guard, Hair }
 import ./geometry { beside, place, x, y }
 
-pub view Pieces(board: Board, just_played: Turn?) {
+pub view Pieces(board: Board, just_played: Turn?, offered: [Offer]) {
   live travels = just_played?.travels() else []
   live is_union = just_played?.move.kind is some(:merge | :gather)
   live arrivals = if @is_union { [] } else { @travels }
@@ -26,7 +27,8 @@ pub view Pieces(board: Board, just_played: Turn?) {
     }
     // The lower ones are drawn first, so that no plume crosses the strength of the body above.
     for cell in reverse board.bodies() {
-      <g class="body" transform={place(cell)}>
+      tag = offered.first_where(offer => offer.is_union() and offer.move.to == cell)
+      <g class="body" class.tagged={tag is not none} class.tagged-to-win={tag?.outlook == :winning} transform={place(cell)}>
         <Arriving cell={cell} travels={@arrivals}>
           <Body strength={board.strength(cell)} aside={beside}/>
         </Arriving>
