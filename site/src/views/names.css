@@ -1,10 +1,10 @@
 rect { fill: var(--night); stroke: var(--faint) }
 
-/* The dark outline keeps a name clear on a cell that's lit. */
+/* The dark outline keeps a name clear on a cell that's lit, or where a plume crosses it. */
 text {
   fill: #dbe3f7;
-  stroke: #0d163099;
-  stroke-width: 2.5;
+  stroke: var(--night);
+  stroke-width: 3;
   stroke-linejoin: round;
   paint-order: stroke;
   font-size: 14px;

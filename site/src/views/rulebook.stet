@@ -41,7 +41,7 @@ pub view Rulebook(on.close, children: view()) {
 
 view Rule(title: Str, row: [Spot], children: view()) {
   <section>
-    <svg viewBox="-38 -48 364 90" aria-hidden="true">
+    <svg viewBox="-38 -54 364 96" aria-hidden="true">
       for i, spot in row key i {
         <g transform="translate({72 * i} 0)"><Tile spot={spot}/></g>
       }
