@@ -22,13 +22,13 @@ The Monkey King starts as one body of 12, and opens with two moves. After that, 
 - **Surround.** A guard closes the side of a body that he touches and the two next to it, and the edge closes sides too. A body with all six closed is captured at once, even if it moved there itself.
 - **The Monkey King wins** with one body of 8 or more in the garden. **Heaven wins** by capturing 5 strength, or by lasting 20 of his moves.
 
-Sound starts off.
+Each cell shows its name, on a dark plate if it's occupied. A body's strength is beside that in red, and it ducks under a Merge or Gather tag. The chronicle fills the rest of the window with whole lines, three at least, and on a narrow screen it's shown in full. Sound starts off.
 
 ### Hints, Undo and Redo
 
-- **A hint** picks its piece and strength, and points at the cell. If you pick a piece, put one down, choose a strength, move, undo or redo while it's on its way, it never shows, and you can ask for another at once.
+- **A hint** picks its piece and strength, and points at the cell. If you pick a piece, put one down, choose a strength, move, undo or redo while it's on its way, it never shows, and you can ask for another at once. If no piece is picked, Escape or a click on an empty cell chooses nothing, so the hint still comes.
 - **Undo** takes back your last move, with the computer's answers.
-- **Redo** puts back just what the last Undo took, at once and with no new thinking. If the computer hadn't answered yet, it answers now. Several Undos are redone in reverse order, as far as the duel's ending.
+- **Redo** puts back just what the last Undo took, at once and with no new thinking. If the computer hadn't answered yet, it answers now. Several Undos are redone in reverse order, as far as the duel's ending. It doesn't bring back the note on what the computer saw.
 - Any move that a person makes on the board forgets what could be redone, even if it's the same move, and so does starting afresh. Picking a piece or asking for a hint doesn't.
 - A trial has its own Redo, and leaves the waiting duel's alone.
 
@@ -59,9 +59,12 @@ A proof says nothing of a call that panics or never ends, unless that's ruled ou
 - **The computer answers with an allowed move** in every duel or trial that isn't over, and a duel accepts any allowed move. Its search ends, and can only panic by running out of stack or by overflowing its count of positions or visits. How long it takes isn't proved.
 - Alpha-beta gives minimax's score at every depth, and of the marches that leave no win in one move, none scores better than the one that's chosen by more than the level's whim, which is how far its commander may misjudge. That takes the judge's scores, and each level's depth and whim, as given.
 - **Undo** goes back to just before the last move that a person made, and keeps every earlier turn. If there's no such move, it changes nothing.
-- **What's saved brings back the same duel,** with its history, side and level, and reads back from JSON. Any other list of moves is replayed from the opening up to the first that isn't allowed. Playing a trial never changes the duel that's waiting.
+- **Undo and then Redo gives back exactly the same duel** or trial, with its whole history and all else that could be redone. Redo puts back one move of a person's, and the computer's that followed it. If there's nothing to redo, it changes nothing, and after any move there's nothing to redo.
+- **What's saved brings back the same duel,** with its history, side and level and all that can be redone, and reads back from JSON.
+- **No saved text puts a position on the board that the rules couldn't reach,** at once or by Redo. Its moves are replayed from the opening up to the first that isn't allowed, and so are the ones that it says were undone. Those only count if the first list was all allowed, and leaves a person to move.
+- Playing a trial never changes the duel that's waiting, or what can be redone in it.
 
-The proofs stop at the page. None covers game.stet or the views, so none says that the computer is asked at the right time, that its move is played on the board that it was meant for, or that the browser is told to save.
+The proofs stop at the page. None covers game.stet or the views, so none says that the computer is asked at the right time, that its move is played on the board that it was meant for, that a late hint is dropped, or that the browser is told to save.
 
 ### Only tested
 
@@ -69,9 +72,13 @@ The proofs stop at the page. None covers game.stet or the views, so none says th
 - How well the searches play. The judge's figures are worked out by hand, and each commander has to see a win that the one below him misses. The tree search is given wins and traps to find, and is checked by brute force when it's sure.
 - That each trial can be won against any defense, by which first moves, and that following the hints wins it.
 - That every allowed move is on offer, and that each mark is drawn.
-- All that the page shows and does. That includes a duel of 38 moves that's reloaded after each and then undone, a save from an earlier build, two tabs at once, full storage, searches that are overtaken, and that no button appears under a click that was meant for another as a duel ends.
+- **A hint never changes a choice that was made after asking for it.** Each way to pick a piece, put it down or choose a strength is tried.
+- When the New duel dialog warns.
+- That no tag covers a face, a strength or a name, that names are large enough on a phone, and that the chronicle's lines are whole. These are measured in Chromium, in a few positions.
+- That the computer still moves, and a hint still comes, where no worker can be started. A page test can't take the worker away, so it has thinker.stet give no answer without trying one.
+- All else that the page shows and does. That includes a duel of 38 moves that's reloaded after each, undone and redone, a save from an earlier build, two tabs at once, full storage, searches that are overtaken, and that no button appears under a click that was meant for another as a duel ends.
 
-Nothing tests how the music sounds. Thinking in a browser that can't start a worker has only been tried by hand, and so has the time that it takes: about half a second for a move at Hard, on one machine.
+Nothing tests how the music sounds, or how faint a name is. That thinker.stet gives no answer when a real browser has no workers, or refuses their script, has only been tried by hand. So has the time that thinking takes: about half a second for a move at Hard, on one machine.
 
 ### Checked as it runs
 
@@ -83,9 +90,10 @@ Saved text is checked as it's read. If it isn't a saved duel, as when it names a
 |-|-|
 | rules/ | The board, the moves and the threats, with their claims |
 | search/ | The two searches, and the judge that they share |
-| rules/proofs/, search/proofs/ | The lemmas behind their claims |
+| rules/proofs/, search/proofs/, play/proofs/ | The lemmas behind their claims |
 | play/ | A duel's history, the moves on offer, the trials and the wording |
 | game.stet | The state of the duel that's on the page |
+| thinker.stet | The call of a worker, behind a port that tests can answer |
 | views/ | The drawings and the controls, each with its styles |
 
-The page uses Stet's look, icons, dialogs, tooltips and shortcuts. It leaves out extra/undo, since a duel already keeps its turns for the chronicle and for saving, and one Undo has to take back an answer too. It has no tabs, as trials and duels share one board, and no toasts, as news stays in the banner for as long as it's true.
+The page uses Stet's look, icons, dialogs, tooltips and shortcuts. It leaves out extra/undo, since a duel already keeps its turns for the chronicle and for saving, one Undo has to take back an answer too, and what can be redone has to be saved as moves. It has no tabs, as trials and duels share one board, and no toasts, as news stays in the banner for as long as it's true.
