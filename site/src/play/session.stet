@@ -16,6 +16,7 @@ pub type Session {
 }
   // Only its moves are saved, so the full duel has to start where `restore` does.
   claim @full_duel.position_after(0) == opening
+  // While there's something to redo, it's a person's move.
   claim @full_duel.waits_for(@chosen.seat)
   claim if @attempt is some(attempt) { attempt.duel.waits_for(seat_in(attempt.trial)) }
   // Nothing that's done in a trial touches the duel that's waiting.
@@ -114,6 +115,7 @@ pub proof fn redo_reverses_undo(session: Session) {
   )
 }
 
+// A claim can't change a value, so these two give it the changed one.
 fn taken_back(take session: Session) -> Session {
   session.take_back()
   session

@@ -14,7 +14,9 @@ table bulk(strength: Int) -> F64 {
 
 // On the board, a body's strength is moved aside to make room for its cell's name.
 pub view Body(strength: Int, aside: Int = 0) {
-  <g class="head" transform="translate(0 -8) scale({bulk(strength)})"><Monkey is_plumed={strength >= 4}/></g>
+  <g class="head" transform="translate(0 -8) scale({bulk(strength)})">
+    <Monkey is_plumed={strength >= 4}/>
+  </g>
   <g class="strength" transform="translate({aside} 18)">
     <rect x="-12.5" y="-9" width="25" height="18" rx="9" fill="#b5231c" stroke="#ffd977"/>
     <text y="6">"{strength}"</text>

@@ -28,7 +28,12 @@ pub view Pieces(board: Board, just_played: Turn?, offered: [Offer]) {
     // The lower ones are drawn first, so that no plume crosses the strength of the body above.
     for cell in reverse board.bodies() {
       tag = offered.first_where(offer => offer.is_union() and offer.move.to == cell)
-      <g class="body" class.tagged={tag is not none} class.tagged-to-win={tag?.outlook == :winning} transform={place(cell)}>
+      <g
+        class="body"
+        class.tagged={tag is not none}
+        class.tagged-to-win={tag?.outlook == :winning}
+        transform={place(cell)}
+      >
         <Arriving cell={cell} travels={@arrivals}>
           <Body strength={board.strength(cell)} aside={beside}/>
         </Arriving>

@@ -13,7 +13,12 @@ pub view Stage() {
       <Scenery/>
       <Omens/>
       // A new key for each move starts its animations afresh.
-      <Pieces key={game.current.turns.size} board={game.now.board} just_played={game.just_played} offered={game.offered}/>
+      <Pieces
+        key={game.current.turns.size}
+        board={game.now.board}
+        just_played={game.just_played}
+        offered={game.offered}
+      />
       <Names board={game.now.board}/>
       <Cells/>
       <Finale position={game.now}/>
