@@ -1,6 +1,6 @@
 # A Handful of Monkey Hairs
 
-A duel from *Journey to the West*, as a web page. Twelve guards ring the peach garden. The Monkey King splits into doubles to get past them, and has to pull himself together again before he's surrounded. Play either side against the computer at three levels, play with a friend, or watch. Eight short trials teach the rules.
+A duel from *Journey to the West*, as a web page. Twelve guards ring the peach garden. The Monkey King splits into doubles to get past them, and has to pull himself together again before he's surrounded. Play either side against the computer at three levels, play with a friend, or watch. Start from one of three formations or arrange your own, and give odds. Eight short trials teach the rules.
 
     stet run --watch    # serves it at http://127.0.0.1:8080
     stet test           # needs Node 22.15 or later, and Chromium
@@ -13,29 +13,59 @@ It's written in Stet, whose pages are experimental. It has only been tried in Ch
 
 Pick a piece, and then a marked cell. A number shows how much strength would land there, and the buttons beside the board send less. To merge, use a Merge or Gather button or tag, since clicking a double only picks it. The arrow keys and Enter work on the board, U undoes, R redoes, and H gives a hint.
 
-The Monkey King starts as one body of 12, and opens with two moves. After that, one guard marches one cell for each of his moves, unless none can. No guard may enter the garden.
+Unless you choose another start, the Monkey King is one body of 12, and opens with two moves. After the opening, one guard marches one cell for each of his moves, unless none can. No guard may enter the garden.
 
 - **Leap** in a straight line, over anything. Strength 1 goes up to three cells, 2 or 3 up to two, and anything heavier steps one.
 - **Split** off any whole part, as far as that part could leap.
 - **Merge** into a body that's in sight along a clear line, or if two or more are, stand still and **gather** them all.
 - **Push** a row of guards back one cell, with 4 strength for each. They need an empty cell behind them.
 - **Surround.** A guard closes the side of a body that he touches and the two next to it, and the edge closes sides too. A body with all six closed is captured at once, even if it moved there itself.
-- **The Monkey King wins** with one body of 8 or more in the garden. **Heaven wins** by capturing 5 strength, or by lasting 20 of his moves.
+- **The Monkey King wins** with one body of 8 or more in the garden. **Heaven wins** by capturing 5 strength, or by lasting until the incense is out. Each of his moves burns one.
 
 Each cell shows its name, on a dark plate if it's occupied. A body's strength is beside that in red, and it ducks under a Merge or Gather tag. The chronicle fills the rest of the window with whole lines, three at least, and on a narrow screen it's shown in full. Sound starts off.
+
+### Formations and odds
+
+The New duel dialog offers these for any players and level.
+
+| Formation | Guards | Bodies | Who opens | Incense |
+|-|-|-|-|-|
+| The Ring, which is the default | Around the garden | 12 at i3 | The Monkey King twice | 20 |
+| The Pincer | Around the garden | 6 at a3 and 6 at i3 | Heaven | 20 |
+| The Watchtowers | b1, b6, c4, d3, d6, e2, e8, f3, f6, g4, h1 and h6 | 12 at i3 | The Monkey King twice | 20 |
+| My own, once there is one | As arranged | As arranged | As arranged | As arranged |
+
+- **The odds** are the incense, from 1 to 20, and who opens: the Monkey King twice, the Monkey King once, or Heaven. Choosing a formation resets both to its own. If Heaven opens and no guard can march, the Monkey King moves. With 1 incense he only has one move, so the banner doesn't promise two.
+- The dialog opens on the start and odds of this tab's duel, during a trial too. Play again repeats them.
+- **My own** is the last arrangement that was begun in this browser, with the odds that it had then. Only Begin on the arranging board changes it, so Play again doesn't, and nor does giving it other odds in the dialog.
+- If this tab's duel began from an arrangement that isn't My own, as when another tab has begun a newer one, the dialog offers that too, as "This duel's".
+
+### Arranging
+
+Arrange puts the chosen formation on the board, with the dialog's odds. Pick Guard, Erase or a body of 1 to 12, and a click or Enter on a cell puts that in place of what was there. Clear empties the board, and keeps the odds. Begin starts the duel with the dialog's players and level. It's disabled while any of these applies, and the first shows:
+
+1. A guard stands in the garden.
+2. There aren't just 12 guards.
+3. The strength isn't from 8 to 12. What's short of 12 starts as captured, and counts toward Heaven's 5.
+4. A body is surrounded. Of several, the first by letter and then number is named.
+5. The Monkey King has already won.
+
+Meanwhile the duel or trial waits, and nothing is saved. The computer makes no move, a hint on its way is dropped, and U, R, H and Escape do nothing. New duel and Learn by trials are disabled. Cancel gives it all back as it was, with any piece that was picked. A reload drops the arranging, and opens the saved duel.
 
 ### Hints, Undo and Redo
 
 - **A hint** picks its piece and strength, and points at the cell. If you pick a piece, put one down, choose a strength, move, undo or redo while it's on its way, it never shows, and you can ask for another at once. If no piece is picked, Escape or a click on an empty cell chooses nothing, so the hint still comes.
-- **Undo** takes back your last move, with the computer's answers.
+- **Undo** takes back your last move, with the computer's answers. It stops at the duel's own start.
 - **Redo** puts back just what the last Undo took, at once and with no new thinking. If the computer hadn't answered yet, it answers now. Several Undos are redone in reverse order, as far as the duel's ending. It doesn't bring back the note on what the computer saw.
 - Any move that a person makes on the board forgets what could be redone, even if it's the same move, and so does starting afresh. Picking a piece or asking for a hint doesn't.
 - A trial has its own Redo, and leaves the waiting duel's alone.
 
 ### What the browser keeps
 
-- It keeps one duel, with what can be redone in it, and the trials that you've passed. A reload drops a trial in progress. A duel that was saved before there was a Redo opens with nothing to redo.
-- If this tab's duel isn't over, and has something to undo or redo, the New duel dialog says that beginning will replace it, during a trial too. It takes no extra click.
+- It keeps one duel, with its start, its odds and what can be redone in it. It also keeps My own, and the trials that you've passed. A reload drops a trial in progress.
+- A duel that was saved before there were formations opens in The Ring, and one from before there was a Redo opens with nothing to redo.
+- A saved duel whose start would be refused gives a new duel in The Ring, with none of its moves. It keeps its players and level, unless the text can't be read at all, as with an incense of 0 or 21. Such a My own isn't offered.
+- If this tab's duel isn't over, and has something to undo or redo, the New duel dialog and the arranging board say that beginning will replace it, during a trial too. It takes no extra click.
 - If two tabs play duels, the one that a person changed last is kept, with the computer's answers. A move, an Undo and a Redo each count as a change.
 
 ## The two searches
