@@ -1,4 +1,5 @@
 // What stands where. Only the functions here can change a Board, so its claims hold everywhere.
+import json { Json }
 import ./hex { Cell, Direction }
 
 pub const total_strength = 12
@@ -7,6 +8,7 @@ pub const guard_count = 12
 // No double has less than one whole unit.
 pub type Strength = Int where 1 <= it <= total_strength
 pub type Piece = empty | guard | body(Strength)
+Piece is Json
 
 pub fn strength_of(piece: Piece) -> Int {
   if piece is :body(strength) { strength } else { 0 }

@@ -3,8 +3,10 @@
 import random
 import ./board { Board, Piece }
 import ./choices { imaginable, scattered }
+import ./hex
 import ./moves { Move }
 import ./position { Ending, Position, Side, opening }
+import ./start { Odds, Refusal, Start, haphazard, standard, walled_in }
 
 // Neighbors in a row are 2 apart in x, and those in the next row are 1 to either side.
 data Spot { x: Int, y: Int }
@@ -159,6 +161,35 @@ fn Model.after(self, move: Move) -> Model? {
   next
 }
 
+// The first position, unless the start is refused.
+fn model_start(start: Start) -> (Model, Refusal?) {
+  pieces = start.formation.pieces()
+  var model = Model {
+    pieces,
+    captured: 12,
+    turn: :monkey,
+    incense: start.odds.incense,
+    is_asleep: false,
+  }
+
+  all = List.filled_by(61, i => i)
+  (guards, bodies) =
+    (all.filter(it => pieces[it] == :guard), all.filter(it => model.strength(it) > 0))
+  placed = bodies.sum(it => model.strength(it))
+  model.captured -= placed
+  model.is_asleep = start.odds.opener == :monkey_twice
+  if start.odds.opener == :heaven and model.can_any_march() { model.turn = :heaven }
+
+  if guards.any(it => is_garden(it)) { return (model, :guard_in_garden) }
+  if guards.size != 12 { return (model, :guards(guards.size)) }
+  if placed < 8 or placed > 12 { return (model, :strength(placed)) }
+  if bodies.filter(it => model.is_surrounded(it)).min_by(it => hex.name(it)) is some(cell) {
+    return (model, :surrounded(cell))
+  }
+
+  (model, if model.ending() == :peaches_taken { :already_won } else { none })
+}
+
 fn expect_agreement(position: Position, tried: [Move]) {
   model = model_of(position)
   expect position.ending() == model.ending()
@@ -179,6 +210,43 @@ test "all through a duel, every move that can be written does what the model say
   loop {
     expect_agreement(position, everything)
     position = position.following(rng.choice(choices.all(position)) else break)
+  }
+}
+
+test "a start is refused, or begins, as the model says" {
+  walled = Start { formation: :arranged(walled_in()), odds: Odds { opener: :heaven } }
+  var outcomes = List<Refusal?>()
+  for tried in standard + [walled] + List.filled_by(1000, seed => haphazard(seed)) {
+    (model, refusal) = model_start(tried)
+    expect start.refusal(tried.formation.pieces()) == refusal
+    expect tried.position().map(it => model_of(it))
+      == if refusal is none { some(model) } else { none }
+    outcomes.push(refusal)
+  }
+
+  for wanted in [
+    Refusal.guard_in_garden,
+    :guards(11),
+    :guards(13),
+    :strength(7),
+    :strength(13),
+    :surrounded(0),
+    :already_won,
+  ] {
+    expect outcomes.has(wanted)
+  }
+
+  expect outcomes.count(it => it is none) > 200
+}
+
+test "from other starts, the first moves do what the model says" {
+  everything = imaginable()
+  for seed, tried in standard + List.filled_by(12, seed => haphazard(seed)) {
+    var rng = random.new(seed), position = tried.position() else continue
+    for _ in 0..3 {
+      expect_agreement(position, everything)
+      position = position.following(rng.choice(choices.all(position)) else break)
+    }
   }
 }
 

@@ -1,4 +1,4 @@
-// Boards drawn as text, for the opening, the trials and the tests.
+// Boards drawn as text, for the formations, the trials and the tests.
 import ./board { Board, Piece, Strength }
 
 // Reads a word for each cell: `.` if it's empty, `G` for a guard, or a body's strength.

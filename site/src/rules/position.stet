@@ -140,7 +140,7 @@ pub fn Position.following(self, move: Move) -> Position {
   @after(move) else panic("that move isn't allowed")
 }
 
-fn can_march(board: Board) -> Bool {
+pub fn can_march(board: Board) -> Bool {
   claim result == any move: Move { move.kind is :march and moves.is_allowed(board, move) }
 
   proof marches_go_to_neighbors(board)
