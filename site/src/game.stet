@@ -7,6 +7,7 @@ import ./play/trials { Trial }
 import ./rules/hex { Cell }
 import ./rules/moves { Move }
 import ./rules/position { Position }
+import ./rules/start { Start }
 import ./rules/threats
 import ./search/rival { Level, Verdict }
 import ./thinker
@@ -25,6 +26,7 @@ pub live passed = @saved_passes.value
 pub live trial = @session.attempt?.trial
 pub live is_trial_won = @session.trial_won() is not none
 pub live chosen_setup = @session.chosen
+pub live chosen_start = @session.start
 pub live has_unfinished_duel = @session.has_unfinished_duel()
 pub live setup = @session.setup()
 pub live current = @session.current()
@@ -113,8 +115,8 @@ fn finish_move() {
   @saved_passes.change(it => if not it.has(won) { it.push(won) })
 }
 
-pub fn start(chosen: Setup) {
-  @session = Session(chosen)
+pub fn begin(chosen: Setup, start: Start) {
+  @session = Session.of(chosen, start) else panic("a start that's refused isn't offered")
   save()
   start_afresh()
 }

@@ -368,3 +368,29 @@ test "what an earlier build saved still brings back its duel and its passed tria
   tab.click("Learn by trials")
   expect tab.texts(css("button:has(.passed) .numeral")) == ["1", "8"]
 }
+
+test "a duel that was saved before there were formations opens in The Ring, with its Redo" {
+  tab = open_tab("/")
+  tab.store(
+    :local,
+    "duel",
+    `{"setup":{"seat":"both","level":"easy"},"moves":[{"kind":"leap","from":58,"to":52}],"undone":[{"kind":{"split":3},"from":52,"to":39}]}`,
+  )
+  tab.reload()
+  expect bodies(tab) == "h3=12" and guards(tab) == "c3 c4 c5 d3 d6 e3 e7 f3 f6 g3 g4 g5"
+  tab.click("Redo")
+  expect bodies(tab) == "f5=3 h3=9" and tab.is_visible("18 moves left")
+}
+
+test "the computer's answer is saved in a duel from before there were formations" {
+  tab = open_tab("/")
+  tab.store(
+    :local,
+    "duel",
+    `{"moves":[{"kind":"leap","from":58,"to":52},{"kind":{"split":3},"from":52,"to":39}]}`,
+  )
+  tab.reload()
+  wait(2s)
+  tab.reload()
+  expect moves_made(tab) == 3
+}

@@ -2,6 +2,7 @@
 import json { Json }
 import ../rules/moves { Move }
 import ../rules/position { opening }
+import ../rules/start { Start }
 import ../search/rival { Level }
 import ./duel { Duel, Seat, plays }
 import ./trials { Trial }
@@ -11,22 +12,43 @@ pub data Attempt { trial: Trial, duel: Duel }
 
 pub type Session {
   pub readonly chosen: Setup,
+  pub readonly start: Start,
   pub readonly full_duel: Duel,
   pub readonly attempt: Attempt? = none,
 }
-  // Only its moves are saved, so the full duel has to start where `restore` does.
-  claim @full_duel.position_after(0) == opening
+  // The start wasn't refused, and the full duel began there.
+  claim @start.position() == @full_duel.position_after(0)
   // While there's something to redo, it's a person's move.
   claim @full_duel.waits_for(@chosen.seat)
   claim if @attempt is some(attempt) { attempt.duel.waits_for(seat_in(attempt.trial)) }
   // Nothing that's done in a trial touches the duel that's waiting.
   claim every method {
     if old @attempt is not none or @attempt is not none {
-      @chosen == old @chosen and @full_duel == old @full_duel
+      @chosen == old @chosen and @start == old @start and @full_duel == old @full_duel
     }
   }
 
-pub fn Session.new(chosen: Setup) -> Session { Session { chosen, full_duel: Duel(opening) } }
+// A duel in The Ring, with its own odds.
+pub fn Session.new(chosen: Setup) -> Session {
+  Session { chosen, start: Start {}, full_duel: Duel(opening) }
+}
+
+// This is none for a start that's refused.
+pub fn Session.of(chosen: Setup, take start: Start) -> Session? {
+  claim (result is none) == (start.position() is none)
+  claim if result is some(begun) { begun.is_fresh(chosen, start) }
+
+  first = try start.position()
+  Session { chosen, start, full_duel: Duel(first) }
+}
+
+spec fn Session.is_fresh(self, chosen: Setup, start: Start) -> Bool {
+  @chosen == chosen
+    and @start == start
+    and @attempt is none
+    and @full_duel.turns.is_empty()
+    and not @full_duel.can_redo()
+}
 
 pub fn Session.current(self) -> Duel { @attempt?.duel else @full_duel }
 
@@ -126,30 +148,40 @@ fn redone(take session: Session) -> Session {
   session
 }
 
-// A duel is saved as its moves, so no saved text can put a position on the board that the rules
-// couldn't reach.
-pub data Saved { setup: Setup = Setup {}, moves: List<Move> = [], undone: List<Move> = [] }
+// A duel is saved as its start and its moves, so no saved text can put a position on the board that
+// the rules couldn't reach from a start that's allowed.
+pub data Saved {
+  setup: Setup = Setup {},
+  start: Start = Start {},
+  moves: List<Move> = [],
+  undone: List<Move> = [],
+}
+
 Saved is Json
 Setup is Json
 
 pub fn Session.to_saved(self) -> Saved {
   Saved {
     setup: @chosen,
+    start: @start,
     moves: @full_duel.turns.map(turn => turn.move),
     undone: @full_duel.undone.map(turn => turn.move),
   }
 }
 
 // Replays the moves as far as they're allowed. What was undone only counts if they all were, and
-// if it begins with a person's move.
+// if it begins with a person's move. A start that's refused gives a new duel in The Ring.
 pub fn Saved.restore(self) -> Session {
+  spec is_allowed = @start.position() is not none
   claim result.chosen == @setup and result.attempt is none
+  claim if is_allowed { result.start == @start } else { result.is_fresh(@setup, Start {}) }
   claim result.full_duel.replays(@moves)
-  claim if @moves.get(result.full_duel.turns.size) is some(next) {
+  claim if is_allowed and @moves.get(result.full_duel.turns.size) is some(next) {
     not result.full_duel.position.allows(next)
   }
 
-  claim if result.full_duel.turns.size == @moves.size
+  claim if is_allowed
+      and result.full_duel.turns.size == @moves.size
       and plays(@setup.seat, result.full_duel.position.turn) {
     result.full_duel.recalls(@undone)
   } else {
@@ -158,9 +190,9 @@ pub fn Saved.restore(self) -> Session {
 
   claim never panics
 
-  var restored = Session(@setup)
+  var restored = Session.of(@setup, @start) else return Session(@setup)
   for i, move in @moves {
-    invariant restored.chosen == @setup and restored.attempt is none
+    invariant restored.chosen == @setup and restored.start == @start and restored.attempt is none
     invariant restored.full_duel.turns.size == i and restored.full_duel.replays(@moves)
     invariant not restored.full_duel.can_redo()
 
@@ -171,11 +203,12 @@ pub fn Saved.restore(self) -> Session {
   restored
 }
 
-// What's saved brings back the same players and the same duel, with every turn of its history and
+// What's saved brings back the same players, start and duel, with every turn of its history and
 // all that can be redone.
 pub proof fn saving_loses_nothing(session: Session) {
   spec restored = session.to_saved().restore()
   claim restored.chosen == session.chosen and restored.full_duel == session.full_duel
+  claim restored.start == session.start
 
   duel.same_moves_tell_the_same_story(
     session.full_duel,

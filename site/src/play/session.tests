@@ -1,6 +1,7 @@
 import random
 import ../rules/choices
 import ../rules/position { Position, move_of }
+import ../rules/start { Odds, haphazard, ring_with, standard }
 
 // A duel as a plain stack of its positions, who plays it, and that stack as each Undo found it.
 data Story { positions: List<Position>, seat: Seat, before_undos: List<List<Position>> = [] }
@@ -22,10 +23,17 @@ test "moves, Undo, Redo, trials and reloads in any order agree with a stack of p
   setup: Setup,
   seed: u32,
 ) {
-  var rng = random.new(seed), session = Session(setup)
+  var rng = random.new(seed), start = copy standard[rng.below(3)]
+  if each(false, true) {
+    start = haphazard(seed)
+    while start.position() is none { start = haphazard(rng.below(1_000_000)) }
+  }
+
+  first = start.position() else panic("that start is allowed")
+  var session = Session.of(setup, start) else panic("that start is allowed")
 
   // A trial's story goes on top of the full duel's.
-  var stories: List<Story> = [Story { positions: [opening], seat: setup.seat }]
+  var stories: List<Story> = [Story { positions: [first], seat: setup.seat }]
   for _ in 0..200 {
     top = stories.size - 1
     match rng.below(28) {
@@ -65,6 +73,7 @@ test "moves, Undo, Redo, trials and reloads in any order agree with a stack of p
     expect shown.turns.map(turn => turn.before) + [shown.position] == story.positions
     expect shown.can_take_back(story.seat) == (story.undone() is not none)
     expect shown.can_redo() == not story.before_undos.is_empty()
+    expect session.start == start
     expect session.setup()
       == Setup { seat: story.seat, level: if stories.size > 1 { :hard } else { setup.level } }
   }
@@ -91,4 +100,13 @@ test "what's saved to be redone stops at its first bad move, and has to begin wi
   for (saved, kept) in cases {
     expect saved.restore().to_saved().undone == saved.undone[..kept]
   }
+}
+
+test "a saved start that's refused gives The Ring, without even the moves that The Ring allows" {
+  pieces = ring_with(each("c3=.", "c3=. e5=G", "a1=1", "i3=7", "c3=. b2=G a1=1 i3=8", "i3=4 e5=8"))
+  start = Start { formation: :arranged(pieces), odds: Odds { incense: 5 } }
+  (setup, step) = (Setup { seat: :both, level: :fair }, move_of(:leap, "i3", "h3"))
+  expect Session.of(setup, start) is none
+  expect Saved { setup, start, moves: [step] }.restore() == Session(setup)
+  expect Saved { setup, start, undone: [step] }.restore() == Session(setup)
 }

@@ -42,7 +42,9 @@ pub view Controls() {
 
 view Onward() {
   match game.trial {
-    none => <button class="primary" on.click={game.start(game.setup)}>"Play again"</button>
+    none => <button class="primary" on.click={game.begin(game.setup, game.chosen_start)}>
+      "Play again"
+    </button>
     some(trial) if not game.is_trial_won => <button
       class="primary"
       on.click={game.begin_trial(trial)}

@@ -11,7 +11,7 @@ pub view NewDuel(on.close) {
   var level = game.chosen_setup.level
 
   fn begin() {
-    game.start(Setup { seat: @seat, level: @level })
+    game.begin(Setup { seat: @seat, level: @level }, game.chosen_start)
     on.close()
   }
 
