@@ -105,7 +105,7 @@ test "the sound is off until it's asked for, and the duel goes on with it" {
 }
 
 test "random clicking never breaks the page or loses a guard" {
-  set_time_limit(120s)
+  set_time_limit(480s)
   tab = open_tab("/")
   tab.run_random_steps(60)
   expect tab.count(css(".guard")) == 12

@@ -9,7 +9,12 @@ pub fn open_duel(seat: Str = "Play with a friend") -> BrowserTab {
   tab
 }
 
+pub fn click_all(tab: BrowserTab, labels: [Str]) {
+  for label in labels { tab.click(label) }
+}
+
 pub fn banner(tab: BrowserTab) -> Text { tab.texts(css(".banner h2, .banner p")).join(": ") }
+pub fn figures(tab: BrowserTab) -> List<Text> { tab.texts(css(".figure")) }
 pub fn moves_made(tab: BrowserTab) -> Int { tab.count(css(".chronicle li")) }
 
 // Clicks each of the named cells in turn.

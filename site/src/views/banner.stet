@@ -34,7 +34,7 @@ fn news() -> Text {
     return "The Monkey King {lead} at {hex.name(win.to)}!"
   }
 
-  if game.now.is_heaven_asleep {
+  if game.now.is_heaven_asleep and game.now.incense >= 2 {
     return "Heaven is slow to wake, so the Monkey King opens with two moves."
   }
 

@@ -260,7 +260,7 @@ test "the button that an ending brings never appears where another one was" {
   tab = open_tab("/")
   tab.resize(width, height)
   tab.click(menu)
-  tab.click(css("dialog button", showing: choice))
+  tab.click(css("dialog :not(.formations) > button", showing: choice))
   if menu == "New duel" { tab.click("Begin") }
   click_cells(tab, clicks)
 

@@ -1,5 +1,13 @@
+.new-duel { width: min(56rem, 100vw - 1.5rem); max-width: none }
+.halves { display: grid; grid-template-columns: 1fr 1fr; gap: 1rem 1.6rem }
+.halves > div { display: grid; gap: 0.8rem; align-content: space-between }
+
+@media (max-width: 48rem) {
+  .halves { grid-template-columns: 1fr }
+}
+
 .options { display: grid; grid-template-columns: 1fr 1fr; gap: 0.5rem }
-.levels { grid-template-columns: repeat(3, 1fr) }
+.levels, .formations { grid-template-columns: repeat(3, minmax(0, 1fr)) }
 
 .options button {
   display: grid;
@@ -16,6 +24,7 @@
 }
 
 .options button[aria-pressed="true"] { border-color: var(--gold); background: #f6c45322 }
+.formations button { padding-inline: 0.2rem; font-size: clamp(0.75rem, 3.4vw, 1em); line-height: 1.25 }
 .faces { display: flex }
 small { color: var(--faint); font-weight: 400 }
 p { margin: 0; color: var(--peach) }

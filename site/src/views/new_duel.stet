@@ -3,52 +3,30 @@ import widgets/dialog
 import ../game
 import ../play/duel { Seat, plays }
 import ../play/session { Setup }
+import ../rules/start { Formation, Start, standard }
 import ../search/rival { Level }
 import ./figures { Portrait }
+import ./miniature { Miniature }
+import ./odds { OddsFields }
 
 pub view NewDuel(on.close) {
-  var seat = game.chosen_setup.seat
-  var level = game.chosen_setup.level
+  var setup = game.chosen_setup
+  var start = game.chosen_start
 
   fn begin() {
-    game.begin(Setup { seat: @seat, level: @level }, game.chosen_start)
+    game.begin(@setup, @start)
     on.close()
   }
 
-  <dialog.Dialog aria-label="Choose a duel" on.close={on.close()}>
+  <dialog.Dialog class="new-duel" aria-label="Choose a duel" on.close={on.close()}>
     <form on.submit={begin()}>
       <h2>"A new duel"</h2>
-      <div class="options" role="group" aria-label="Who plays">
-        for choice in Seat.all {
-          <button
-            type="button"
-            class="plain"
-            aria-pressed={@seat == choice}
-            on.click={@seat = choice}
-          >
-            <span class="faces">
-              if choice != :heaven { <Portrait side={:monkey}/> }
-              if choice != :monkey { <Portrait side={:heaven}/> }
-            </span>
-            {seat_label(choice)}
-          </button>
-        }
-      </div>
-      <div class="options levels" role="group" aria-label="How well the computer plays">
-        for choice in Level.all {
-          <button
-            type="button"
-            class="plain"
-            disabled={@seat == :both}
-            aria-label={choice.label}
-            aria-pressed={@level == choice}
-            on.click={@level = choice}
-          >
-            {choice.label}
-            if not plays(@seat, :monkey) { <small>{choice.king}</small> }
-            if not plays(@seat, :heaven) { <small>{choice.commander}</small> }
-          </button>
-        }
+      <div class="halves">
+        <div><Players setup={edit @setup}/></div>
+        <div>
+          <Formations start={edit @start}/>
+          <OddsFields odds={@start.odds} on.change={@start.odds = value}/>
+        </div>
       </div>
       if game.has_unfinished_duel { <p>"Beginning will replace your unfinished duel."</p> }
       <footer>
@@ -59,9 +37,68 @@ pub view NewDuel(on.close) {
   </dialog.Dialog>
 }
 
+view Players(edit setup: Setup) {
+  <div class="options" role="group" aria-label="Who plays">
+    for choice in Seat.all {
+      <button
+        type="button"
+        class="plain"
+        aria-pressed={@setup.seat == choice}
+        on.click={@setup.seat = choice}
+      >
+        <span class="faces">
+          if choice != :heaven { <Portrait side={:monkey}/> }
+          if choice != :monkey { <Portrait side={:heaven}/> }
+        </span>
+        {seat_label(choice)}
+      </button>
+    }
+  </div>
+  <div class="options levels" role="group" aria-label="How well the computer plays">
+    for choice in Level.all {
+      <button
+        type="button"
+        class="plain"
+        disabled={@setup.seat == :both}
+        aria-label={choice.label}
+        aria-pressed={@setup.level == choice}
+        on.click={@setup.level = choice}
+      >
+        {choice.label}
+        if not plays(@setup.seat, :monkey) { <small>{choice.king}</small> }
+        if not plays(@setup.seat, :heaven) { <small>{choice.commander}</small> }
+      </button>
+    }
+  </div>
+}
+
+view Formations(edit start: Start) {
+  <div class="options formations" role="group" aria-label="Formation">
+    for i, choice in standard key i {
+      <button
+        type="button"
+        class="plain"
+        aria-label={formation_label(choice.formation)}
+        aria-pressed={@start.formation == choice.formation}
+        on.click={@start = choice}
+      >
+        <Miniature pieces={choice.formation.pieces()}/>
+        {formation_label(choice.formation)}
+      </button>
+    }
+  </div>
+}
+
 table seat_label(seat: Seat) -> Str {
   :monkey  => "Be the Monkey King"
   :heaven  => "Command Heaven"
   :both    => "Play with a friend"
   :neither => "Watch"
+}
+
+table formation_label(formation: Formation) -> Str {
+  :ring        => "The Ring"
+  :pincer      => "The Pincer"
+  :watchtowers => "The Watchtowers"
+  :arranged(_) => "My own"
 }

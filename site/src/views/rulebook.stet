@@ -9,7 +9,7 @@ pub view Rulebook(on.close, children: view()) {
   <dialog.Dialog class="rulebook" aria-label="How to play" on.close={on.close()}>
     <h2 tabindex="-1" autofocus>"How to play"</h2>
     <p>
-      "The Monkey King has 12 strength to divide as he likes. He opens with two moves. After that, one guard marches one cell for each move that he makes."
+      "The Monkey King has 12 strength to divide as he likes, less any that starts as captured. A duel's odds say who opens: he may have two moves or one, or Heaven may go first. After that, one guard marches one cell for each move that he makes."
     </p>
     <div class="rules">
       <Rule title="Leap" row={[:body(1), :guard, :landing, :landing, :bare]}>
@@ -28,7 +28,7 @@ pub view Rulebook(on.close, children: view()) {
         "A guard closes the side of a body that he touches, and the two next to it. The edge closes sides too. With all six closed, the body turns back into hairs."
       </Rule>
       <Rule title="Win" row={[:guard, :peach, :feasting(8), :peach, :guard]}>
-        "The Monkey King wins with one body of 8 or more in the garden, where no guard may go. Heaven wins by capturing 5 strength, or by lasting 20 of his moves."
+        "The Monkey King wins with one body of 8 or more in the garden, where no guard may go. Heaven wins by capturing 5 strength, or by outlasting the incense, which gives him from 1 to 20 moves."
       </Rule>
     </div>
     <p class="muted">
