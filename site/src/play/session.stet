@@ -1,20 +1,24 @@
-// All that's being played: a full duel, and perhaps a trial that has interrupted it.
+// All that's being played: a full duel, perhaps a trial that has interrupted it, and perhaps a
+// new duel that's being arranged while both wait.
 import json { Json }
 import ../rules/moves { Move }
 import ../rules/position { opening }
 import ../rules/start { Start }
 import ../search/rival { Level }
+import ./arrangement { Arrangement, Change }
 import ./duel { Duel, Seat, plays }
 import ./trials { Trial }
 
 pub data Setup { seat: Seat = :monkey, level: Level = :easy }
 pub data Attempt { trial: Trial, duel: Duel }
+pub data Draft { setup: Setup, arrangement: Arrangement }
 
 pub type Session {
   pub readonly chosen: Setup,
   pub readonly start: Start,
   pub readonly full_duel: Duel,
   pub readonly attempt: Attempt? = none,
+  pub readonly draft: Draft? = none,
 }
   // The start wasn't refused, and the full duel began there.
   claim @start.position() == @full_duel.position_after(0)
@@ -25,6 +29,15 @@ pub type Session {
   claim every method {
     if old @attempt is not none or @attempt is not none {
       @chosen == old @chosen and @start == old @start and @full_duel == old @full_duel
+    }
+  }
+  // Nothing that's done while arranging touches the duel, the trial or what can be redone in them.
+  claim every method {
+    if old @draft is not none or @draft is not none {
+      @chosen == old @chosen
+        and @start == old @start
+        and @full_duel == old @full_duel
+        and @attempt == old @attempt
     }
   }
 
@@ -46,6 +59,7 @@ spec fn Session.is_fresh(self, chosen: Setup, start: Start) -> Bool {
   @chosen == chosen
     and @start == start
     and @attempt is none
+    and @draft is none
     and @full_duel.turns.is_empty()
     and not @full_duel.can_redo()
 }
@@ -74,24 +88,38 @@ pub fn Session.has_unfinished_duel(self) -> Bool {
 }
 
 pub fn Session.begin_trial(edit self, trial: Trial) {
+  if @draft is not none { return }
   proof trials.starts_playable(trial)
   @attempt = Attempt { trial, duel: Duel(trial.start()) }
 }
 
-pub fn Session.leave_trial(edit self) { @attempt = none }
+pub fn Session.leave_trial(edit self) {
+  if @draft is none { @attempt = none }
+}
+
+pub fn Session.arrange(edit self, setup: Setup, start: Start) {
+  @draft = Draft { setup, arrangement: Arrangement.of(start) }
+}
+
+pub fn Session.rearrange(edit self, change: Change) {
+  if edit @draft is some(draft) { draft.arrangement.apply(change) }
+}
+
+pub fn Session.stop_arranging(edit self) { @draft = none }
 
 pub fn Session.play(edit self, move: Move) -> Bool {
-  claim result == (old @current()).position.allows(move)
+  claim result == (old @draft is none and (old @current()).position.allows(move))
   claim if result { @current().continues(old @current(), move) } else { identical(self, old self) }
   claim @setup() == old @setup() and @attempt?.trial == (old @attempt)?.trial
   claim never panics
 
+  if @draft is not none { return false }
   if edit @attempt is some(attempt) { attempt.duel.play(move) } else { @full_duel.play(move) }
 }
 
 pub fn Session.take_back(edit self) {
   spec person = (old @setup()).seat
-  claim if (old @current()).can_take_back(person) {
+  claim if old @draft is none and (old @current()).can_take_back(person) {
     @current().undoes(old @current(), person)
   } else {
     identical(self, old self)
@@ -100,6 +128,7 @@ pub fn Session.take_back(edit self) {
   claim @setup() == old @setup() and @attempt?.trial == (old @attempt)?.trial
   claim never panics
 
+  if @draft is not none { return }
   seat = @setup().seat
   if edit @attempt is some(attempt) {
     attempt.duel.take_back(seat)
@@ -109,7 +138,7 @@ pub fn Session.take_back(edit self) {
 }
 
 pub fn Session.redo(edit self) {
-  claim if (old @current()).can_redo() {
+  claim if old @draft is none and (old @current()).can_redo() {
     (old @current()).undoes(@current(), @setup().seat)
   } else {
     identical(self, old self)
@@ -118,6 +147,7 @@ pub fn Session.redo(edit self) {
   claim @setup() == old @setup() and @attempt?.trial == (old @attempt)?.trial
   claim never panics
 
+  if @draft is not none { return }
   seat = @setup().seat
   if edit @attempt is some(attempt) { attempt.duel.redo(seat) } else { @full_duel.redo(seat) }
 }
@@ -129,12 +159,14 @@ pub proof fn redo_reverses_undo(session: Session) {
 
   spec earlier = taken_back(session)
   spec again = redone(earlier)
-  duel.undo_loses_nothing(
-    earlier.current(),
-    session.current(),
-    again.current(),
-    session.setup().seat,
-  )
+  if session.draft is none {
+    duel.undo_loses_nothing(
+      earlier.current(),
+      session.current(),
+      again.current(),
+      session.setup().seat,
+    )
+  }
 }
 
 // A claim can't change a value, so these two give it the changed one.
@@ -173,7 +205,7 @@ pub fn Session.to_saved(self) -> Saved {
 // if it begins with a person's move. A start that's refused gives a new duel in The Ring.
 pub fn Saved.restore(self) -> Session {
   spec is_allowed = @start.position() is not none
-  claim result.chosen == @setup and result.attempt is none
+  claim result.chosen == @setup and result.attempt is none and result.draft is none
   claim if is_allowed { result.start == @start } else { result.is_fresh(@setup, Start {}) }
   claim result.full_duel.replays(@moves)
   claim if is_allowed and @moves.get(result.full_duel.turns.size) is some(next) {
@@ -194,7 +226,7 @@ pub fn Saved.restore(self) -> Session {
   for i, move in @moves {
     invariant restored.chosen == @setup and restored.start == @start and restored.attempt is none
     invariant restored.full_duel.turns.size == i and restored.full_duel.replays(@moves)
-    invariant not restored.full_duel.can_redo()
+    invariant not restored.full_duel.can_redo() and restored.draft is none
 
     if not restored.play(move) { return restored }
   }

@@ -19,7 +19,23 @@ fn Story.undone(self) -> Story? {
   none
 }
 
-test "moves, Undo, Redo, trials and reloads in any order agree with a stack of positions" (
+// Tries anything at all, while a duel is being arranged.
+fn meddle(edit session: Session, edit rng: random.Rng) {
+  match rng.below(7) {
+    0 => session.take_back()
+    1 => session.redo()
+    2 => session.begin_trial(:eyes)
+    3 => session.leave_trial()
+    4 => session.rearrange(:clear)
+    5 => session.rearrange(:put(rng.below(61), :guard))
+    else => {
+      move = rng.choice(choices.all(session.current().position)) else return
+      expect not session.play(move)
+    }
+  }
+}
+
+test "moves, Undo, Redo, trials, arranging and reloads in any order agree with a stack of positions" (
   setup: Setup,
   seed: u32,
 ) {
@@ -36,7 +52,7 @@ test "moves, Undo, Redo, trials and reloads in any order agree with a stack of p
   var stories: List<Story> = [Story { positions: [first], seat: setup.seat }]
   for _ in 0..200 {
     top = stories.size - 1
-    match rng.below(28) {
+    match rng.below(29) {
       0 => {
         trial = Trial.all[rng.below(Trial.all.size)]
         session.begin_trial(trial)
@@ -59,6 +75,14 @@ test "moves, Undo, Redo, trials and reloads in any order agree with a stack of p
       11..=14 => {
         session.redo()
         if stories[top].before_undos.pop() is some(later) { stories[top].positions = later }
+      }
+      15 => {
+        waiting = copy session
+        session.arrange(Setup {}, standard[rng.below(3)])
+        for _ in 0..6 { meddle(edit session, edit rng) }
+        expect session.to_saved() == waiting.to_saved()
+        session.stop_arranging()
+        expect session == waiting
       }
       else => {
         now = stories[top].now()
