@@ -1,5 +1,5 @@
 // Moves in plain words.
-import ../rules/board { Board }
+import ../rules/board { Board, Piece }
 import ../rules/hex { Cell }
 import ../rules/moves { Move }
 import ../search/rival { Verdict }
@@ -33,9 +33,9 @@ pub fn advise(board: Board, offer: Offer) -> Text {
   "{describe(board, offer.move)}.{offer.outlook.remark}"
 }
 
-pub fn contents(board: Board, cell: Cell) -> Text {
+pub fn contents(piece: Piece, cell: Cell) -> Text {
   place = if hex.is_garden(cell) { "{hex.name(cell)}, in the garden" } else { hex.name(cell) }
-  match board.pieces[cell] {
+  match piece {
     :empty => place
     :guard => "Guard at {place}"
     :body(strength) => "Monkey of {strength} at {place}"

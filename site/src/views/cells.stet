@@ -20,38 +20,55 @@ view CellButton(cell: Cell) {
   live offer = game.offered.first_where(it => it.move.to == cell and not it.is_union())
   live advice = @offer.map(it => words.advise(game.now.board, it))
 
+  <Target
+    cell={cell}
+    is_usable={@offer is not none or game.movable.has(cell)}
+    aria-label={@advice else words.contents(game.now.board.pieces[cell], cell)}
+    aria-pressed={game.picked == cell}
+    data-tip={@advice}
+    on.choose={game.click(cell)}
+  >
+    if @offer is some(offer) { <Marker offer={offer}/> }
+  </Target>
+}
+
+// A cell that can be chosen by a click, Enter or Space.
+pub view Target(cell: Cell, is_usable: Bool, on.choose, children: view(), ...g) {
+  fn press(event: KeyEvent) {
+    if event.key is "Enter" | " " { on.choose() } else if not steer(cell, event.key) { return }
+    event.prevent_default()
+  }
+
   <g
     id="cell-{cell}"
     class="cell"
-    class.usable={@offer is not none or game.movable.has(cell)}
+    class.usable={is_usable}
     transform={geometry.place(cell)}
     role="button"
-    aria-label={@advice else words.contents(game.now.board, cell)}
-    aria-pressed={game.picked == cell}
-    data-tip={@advice}
     tabindex={if @cursor == cell { 0 } else { -1 }}
     on.focus={@cursor = cell}
-    on.click={game.click(cell)}
-    on.keydown={press(cell, event)}
+    on.click={on.choose()}
+    on.keydown={press(event)}
+    ...
   >
     <polygon points={geometry.hexagon}/>
-    if @offer is some(offer) { <Marker offer={offer}/> }
+    children()
   </g>
 }
 
-fn press(cell: Cell, event: KeyEvent) {
+// Returns false unless it's an arrow key.
+fn steer(cell: Cell, key: Str) -> Bool {
   // No cell is straight above another, so Up and Down lean left and right by turns.
   lean = hex.point(cell).r.floor_mod(2)
-  match event.key {
-    "Enter" | " " => game.click(cell)
+  match key {
     "ArrowRight" => focus(hex.neighbor(cell, 0))
     "ArrowLeft" => focus(hex.neighbor(cell, 3))
     "ArrowUp" => focus(hex.neighbor(cell, 4 + lean) else hex.neighbor(cell, 5 - lean))
     "ArrowDown" => focus(hex.neighbor(cell, 2 - lean) else hex.neighbor(cell, 1 + lean))
-    else => return
+    else => return false
   }
 
-  event.prevent_default()
+  true
 }
 
 fn focus(target: Cell?) {

@@ -2,18 +2,18 @@
 // plays the last move by sliding it in from where it was.
 import ../play/duel { Travel, Turn }
 import ../play/offers { Offer }
-import ../rules/board { Board }
+import ../rules/board { Piece, strength_of }
 import ../rules/hex { Cell }
 import ./figures { Body, Guard, Hair }
 import ./geometry { beside, place, x, y }
 
-pub view Pieces(board: Board, just_played: Turn?, offered: [Offer]) {
+pub view Pieces(pieces: [Piece], just_played: Turn?, offered: [Offer]) {
   live travels = just_played?.travels() else []
   live is_union = just_played?.move.kind is some(:merge | :gather)
   live arrivals = if @is_union { [] } else { @travels }
 
   <g aria-hidden="true">
-    for cell in board.guards() {
+    for cell in hex.cells.filter(it => pieces[it] is :guard) {
       <g class="guard" transform={place(cell)}>
         <Arriving cell={cell} travels={@arrivals}>
           <g transform="translate(0 -5)"><Guard/></g>
@@ -26,7 +26,7 @@ pub view Pieces(board: Board, just_played: Turn?, offered: [Offer]) {
       }
     }
     // The lower ones are drawn first, so that no plume crosses the strength of the body above.
-    for cell in reverse board.bodies() {
+    for cell in reverse hex.cells.filter(it => pieces[it] is :body(_)) {
       tag = offered.first_where(offer => offer.is_union() and offer.move.to == cell)
       <g
         class="body"
@@ -35,7 +35,7 @@ pub view Pieces(board: Board, just_played: Turn?, offered: [Offer]) {
         transform={place(cell)}
       >
         <Arriving cell={cell} travels={@arrivals}>
-          <Body strength={board.strength(cell)} aside={beside}/>
+          <Body strength={strength_of(pieces[cell])} aside={beside}/>
         </Arriving>
       </g>
     }

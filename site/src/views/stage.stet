@@ -15,11 +15,11 @@ pub view Stage() {
       // A new key for each move starts its animations afresh.
       <Pieces
         key={game.current.turns.size}
-        board={game.now.board}
+        pieces={game.now.board.pieces}
         just_played={game.just_played}
         offered={game.offered}
       />
-      <Names board={game.now.board}/>
+      <Names pieces={game.now.board.pieces}/>
       <Cells/>
       <Finale position={game.now}/>
     </svg>
