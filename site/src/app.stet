@@ -4,6 +4,7 @@ import widgets/tooltips
 import ./game
 import ./music
 import ./thinker { AnyBrowser, Device }
+import ./views/arranging { Arranging }
 import ./views/banner { Banner }
 import ./views/chronicle { Chronicle }
 import ./views/controls { Controls }
@@ -31,6 +32,7 @@ var sheet: Sheet? = none
 var listener = shortcuts.Listener()
 
 fn press(event: KeyEvent) {
+  if game.is_arranging { return }
   shortcut = @listener.press(event, commands) else return
   match shortcut {
     :undo => game.take_back()
@@ -44,16 +46,7 @@ view Page() {
   <div class="page dark" on.keydown={press(event)}>
     <Masthead/>
     <main>
-      <Stage/>
-      <div class="sidebar">
-        if game.trial is some(trial) { <Lesson trial={trial}/> }
-        <Banner/>
-        <Controls/>
-        if game.ending is none and game.setup.seat != :neither { <Orders/> }
-        <Tally/>
-        <Thoughts/>
-        <Chronicle/>
-      </div>
+      if game.draft is some(draft) { <Arranging draft={draft}/> } else { <Playing/> }
     </main>
     if @sheet == :new_duel { <NewDuel on.close={@sheet = none}/> }
     if @sheet == :trials { <TrialList on.close={@sheet = none}/> }
@@ -61,6 +54,19 @@ view Page() {
       <Rulebook on.close={@sheet = none}><shortcuts.Sheet commands={commands}/></Rulebook>
     }
     <tooltips.Tooltips popup_class="tip"/>
+  </div>
+}
+
+view Playing() {
+  <Stage/>
+  <div class="sidebar">
+    if game.trial is some(trial) { <Lesson trial={trial}/> }
+    <Banner/>
+    <Controls/>
+    if game.ending is none and game.setup.seat != :neither { <Orders/> }
+    <Tally/>
+    <Thoughts/>
+    <Chronicle/>
   </div>
 }
 
@@ -72,10 +78,12 @@ view Masthead() {
     </hgroup>
     <div class="row">
       <button on.click={@sheet = :rules}><Icon name={icons.scroll_text}/>"Rules"</button>
-      <button on.click={@sheet = :trials}>
+      <button disabled={game.is_arranging} on.click={@sheet = :trials}>
         <Icon name={icons.graduation_cap}/>"Learn by trials"
       </button>
-      <button on.click={@sheet = :new_duel}><Icon name={icons.swords}/>"New duel"</button>
+      <button id="new-duel" disabled={game.is_arranging} on.click={@sheet = :new_duel}>
+        <Icon name={icons.swords}/>"New duel"
+      </button>
       <button
         class="icon ghost"
         aria-label="Sound"

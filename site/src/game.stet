@@ -1,5 +1,6 @@
 // The duel that's on the page, and the move that's being put together.
 import storage
+import ./play/arrangement { Change }
 import ./play/duel { Turn, plays }
 import ./play/offers
 import ./play/session { Saved, Session, Setup }
@@ -24,6 +25,8 @@ var session = @saved_duel.value.restore()
 pub live passed = @saved_passes.value
 
 pub live trial = @session.attempt?.trial
+pub live draft = @session.draft
+pub live is_arranging = @draft is not none
 pub live is_trial_won = @session.trial_won() is not none
 pub live chosen_setup = @session.chosen
 pub live chosen_start = @session.start
@@ -121,6 +124,22 @@ pub fn begin(chosen: Setup, start: Start) {
   start_afresh()
 }
 
+pub fn arrange(chosen: Setup, start: Start) {
+  @session.arrange(chosen, start)
+  find_hint.stop()
+
+  // The last move isn't played over again when its board comes back.
+  @just_played = none
+}
+
+pub fn rearrange(change: Change) { @session.rearrange(change) }
+pub fn stop_arranging() { @session.stop_arranging() }
+
+pub fn begin_arranged() {
+  finished = @draft else return
+  begin(finished.setup, finished.arrangement.start())
+}
+
 pub fn begin_trial(trial: Trial) {
   @session.begin_trial(trial)
   start_afresh()
@@ -162,7 +181,7 @@ fn start_afresh() {
 // This starts over whenever the duel changes, so a move is never made on a board it wasn't meant
 // for.
 task play_for_computer {
-  run while @ending is none and not @is_persons_turn and not @is_paused
+  run while @ending is none and not @is_persons_turn and not @is_paused and not @is_arranging
   restart on @current, @setup
 
   is_after_capture = @just_played is some(turn) and not turn.captives().is_empty()

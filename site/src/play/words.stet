@@ -1,7 +1,9 @@
-// Moves in plain words.
-import ../rules/board { Board, Piece }
+// Moves, and starts that are refused, in plain words.
+import ../rules/board { Board, Piece, guard_count, total_strength }
 import ../rules/hex { Cell }
 import ../rules/moves { Move }
+import ../rules/position { goal }
+import ../rules/start { Refusal }
 import ../search/rival { Verdict }
 import ./duel { Turn }
 import ./offers { Offer }
@@ -39,6 +41,17 @@ pub fn contents(piece: Piece, cell: Cell) -> Text {
     :empty => place
     :guard => "Guard at {place}"
     :body(strength) => "Monkey of {strength} at {place}"
+  }
+}
+
+pub fn refuse(reason: Refusal) -> Text {
+  match reason {
+    :guard_in_garden => "No guard may stand in the garden."
+    :guards(count) => "Heaven needs {guard_count} guards, and has {count}."
+    :strength(placed) =>
+      "The Monkey King needs {goal} to {total_strength} strength, and has {placed}."
+    :surrounded(cell) => "The body at {hex.name(cell)} is surrounded."
+    :already_won => "The Monkey King has already won."
   }
 }
 

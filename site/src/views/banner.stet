@@ -6,11 +6,13 @@ import ../rules/threats
 import ./figures { Portrait }
 
 pub view Banner() {
-  live side = game.ending?.winner() else game.now.turn
+  <Notice side={game.ending?.winner() else game.now.turn} title={headline()}>{news()}</Notice>
+}
 
-  <div class="banner {@side.name}" role="status">
-    <Portrait side={@side}/>
-    <div><h2>{headline()}</h2><p>{news()}</p></div>
+pub view Notice(side: Side, title: Str, children: view()) {
+  <div class="banner {side.name}" role="status">
+    <Portrait side={side}/>
+    <div><h2>{title}</h2><p>children()</p></div>
   </div>
 }
 

@@ -1,4 +1,5 @@
-// The dialog that starts a duel. Nothing changes until its form is sent.
+// The dialog that starts a duel. Nothing changes until its form is sent, or the
+// player goes on to arrange.
 import widgets/dialog
 import ../game
 import ../play/duel { Seat, plays }
@@ -18,6 +19,11 @@ pub view NewDuel(on.close) {
     on.close()
   }
 
+  fn arrange() {
+    game.arrange(@setup, @start)
+    on.close()
+  }
+
   <dialog.Dialog class="new-duel" aria-label="Choose a duel" on.close={on.close()}>
     <form on.submit={begin()}>
       <h2>"A new duel"</h2>
@@ -28,13 +34,18 @@ pub view NewDuel(on.close) {
           <OddsFields odds={@start.odds} on.change={@start.odds = value}/>
         </div>
       </div>
-      if game.has_unfinished_duel { <p>"Beginning will replace your unfinished duel."</p> }
+      <Warning/>
       <footer>
         <button type="button" on.click={on.close()}>"Cancel"</button>
+        <button type="button" on.click={arrange()}>"Arrange"</button>
         <button class="primary">"Begin"</button>
       </footer>
     </form>
   </dialog.Dialog>
+}
+
+pub view Warning() {
+  if game.has_unfinished_duel { <p>"Beginning will replace your unfinished duel."</p> }
 }
 
 view Players(edit setup: Setup) {

@@ -1,0 +1,140 @@
+import test_tabs { BrowserTab, css, open_tab, wait }
+import ../reading {
+  banner, bodies, cells_with, click_all, click_cells, figures, guards, moves_made, open_duel,
+}
+import ../rules/hex
+import ./new_duel { chosen }
+
+with test_tabs
+
+// Makes these choices in the New duel dialog, and goes on to arrange.
+pub fn arrange(tab: BrowserTab, choices: [Str] = []) {
+  tab.click("New duel")
+  click_all(tab, choices)
+  tab.click("Arrange")
+}
+
+// Applies a tool to each of the named cells. A number is the tool for a body.
+pub fn put(tab: BrowserTab, tool: Str, cells: Str) {
+  tab.click(if tool.to_int() is none { tool } else { "Body of {tool}" })
+  click_cells(tab, cells)
+}
+
+fn expect_refusal(tab: BrowserTab, sentence: Str) {
+  expect tab.texts(css(".banner p")) == [sentence] and tab.is_disabled("Begin")
+}
+
+test "Begin is disabled for the first reason that applies, with its true figure or cell" {
+  tab = open_tab("/")
+  arrange(tab)
+  expect tab.is_enabled("Begin") and figures(tab) == ["12", "12"]
+  put(tab, "Erase", "c3")
+  expect_refusal(tab, "Heaven needs 12 guards, and has 11.")
+  put(tab, "Guard", "e5")
+  expect_refusal(tab, "No guard may stand in the garden.")
+  put(tab, "Erase", "e5")
+  put(tab, "Guard", "b2")
+  put(tab, "1", "a1")
+  expect_refusal(tab, "The Monkey King needs 8 to 12 strength, and has 13.")
+  put(tab, "6", "i3")
+  expect_refusal(tab, "The Monkey King needs 8 to 12 strength, and has 7.")
+  put(tab, "7", "i3")
+  expect_refusal(tab, "The body at a1 is surrounded.")
+  expect cells_with(tab, ".fault") == "a1" and figures(tab) == ["12", "8"]
+  put(tab, "Erase", "a1 i3")
+  put(tab, "8", "e5")
+  expect_refusal(tab, "The Monkey King has already won.")
+  put(tab, "7", "e5")
+  put(tab, "1", "i3")
+  expect tab.is_enabled("Begin") and tab.count(css(".refusal, .fault")) == 0
+  expect bodies(tab) == "e5=7 i3=1"
+  tab.click("Clear")
+  expect_refusal(tab, "Heaven needs 12 guards, and has 0.")
+  expect (bodies(tab), guards(tab), figures(tab)) == ("", "", ["0", "0"])
+}
+
+test "every cell can be filled" {
+  tab = open_tab("/")
+  arrange(tab)
+  (tool, counts) = each(("Guard", "61 0"), ("12", "0 732"))
+  put(tab, tool, hex.cells.map(cell => hex.name(cell)).join(" "))
+  expect figures(tab).join(" ") == counts and tab.is_disabled("Begin")
+}
+
+test "arranging starts from the dialog's formation and odds, and can change the odds" {
+  tab = open_tab("/")
+  click_all(tab, ["New duel", "Play with a friend", "The Pincer"])
+  tab.type("Incense", "9")
+  tab.click("Arrange")
+  expect bodies(tab) == "a3=6 i3=6" and chosen(tab) == "No formation, 9, Heaven"
+  tab.type("Incense", "3")
+  click_all(tab, ["The Monkey King once", "Begin"])
+  expect tab.is_visible("The Monkey King to move") and figures(tab)[2] == "3 moves left"
+  click_cells(tab, "a3 b4")
+  expect tab.is_visible("Heaven to move")
+}
+
+test "at each level, Heaven opens with the only marches that stop an arranged merge" {
+  (level, commander) =
+    each(("Easy", "Mighty Spirit"), ("Fair", "Prince Nezha"), ("Hard", "Erlang Shen"))
+  tab = open_tab("/")
+  arrange(tab, choices: [level])
+  for (tool, cell) in [("Erase", "e7"), ("Guard", "c6"), ("2", "e4"), ("6", "e9"), ("4", "i3")] {
+    put(tab, tool, cell)
+  }
+
+  click_all(tab, ["Heaven", "Begin"])
+  expect banner(tab) == "{commander} is thinking…: The Monkey King threatens to win at e4!"
+  wait(5s)
+  expect tab.texts(css(".chronicle li"))
+    is ["A guard marches from d6 to e7." | "A guard marches from f6 to e7."]
+  expect tab.is_visible("Your move") and tab.is_disabled("Undo")
+}
+
+test "if Heaven opens and no guard can march, the Monkey King moves" {
+  tab = open_tab("/")
+  arrange(tab, choices: ["Play with a friend"])
+  tab.click("Clear")
+  put(tab, "Guard", "a1 a2 a3 a4 a5 b1 b2 b3 b4 b5 b6 c4")
+  put(tab, "2", "c1 c2 c3 c5 c6 c7")
+  click_all(tab, ["Heaven", "Begin"])
+  expect tab.is_visible("The Monkey King to move") and figures(tab)[2] == "20 moves left"
+  expect not banner(tab).contains("slow to wake")
+  click_cells(tab, "c1 d1")
+  expect tab.is_visible("Heaven to move") and figures(tab)[2] == "19 moves left"
+}
+
+test "the duel and its Redo wait, through any key, for Cancel or a reload" {
+  tab = open_duel()
+  click_cells(tab, "h3 f5")
+  tab.click("Undo")
+  saved = tab.stored(:local, "duel")
+  arrange(tab)
+  expect tab.is_visible("Beginning will replace your unfinished duel.")
+  expect tab.is_disabled("New duel") and tab.is_disabled("Learn by trials")
+  tab.click("Clear")
+  for key in ["u", "r", "h"] {
+    tab.press(key)
+    wait(1s)
+    expect tab.stored(:local, "duel") == saved and bodies(tab) == ""
+  }
+
+  if each(true, false) { tab.click("Cancel") } else { tab.reload() }
+  expect bodies(tab) == "h3=12" and tab.count(css(".hint, .tools")) == 0
+  tab.click("Redo")
+  expect bodies(tab) == "f5=3 h3=9"
+}
+
+test "the computer makes no move while the player arranges, and then goes on" {
+  tab = open_duel(seat: "Watch")
+  wait(each(300ms, 705ms, 2s))
+  (made, saved) = (moves_made(tab), tab.stored(:local, "duel"))
+  arrange(tab)
+  expect not tab.is_visible("Beginning will replace your unfinished duel.")
+  wait(5s)
+  expect tab.stored(:local, "duel") == saved
+  tab.click("Cancel")
+  expect moves_made(tab) == made
+  wait(1s)
+  expect moves_made(tab) == made + 1
+}
