@@ -44,7 +44,7 @@ pub view Arranging(draft: Draft) {
       if @refusal is some(reason) {
         <span class="refusal">{words.refuse(reason)}</span>
       } else {
-        "Pick a tool, and then a cell. A number places a body of that strength."
+        "Pick a tool, and then a cell. Each number is a body."
       }
     </Notice>
     <Tools tool={edit @tool}/>

@@ -3,6 +3,7 @@ import ../reading {
   banner, bodies, cells_with, click_all, click_cells, figures, guards, moves_made, open_duel,
 }
 import ../rules/hex
+import ./lessons { open_trial }
 import ./new_duel { chosen }
 
 with test_tabs
@@ -137,4 +138,121 @@ test "the computer makes no move while the player arranges, and then goes on" {
   expect moves_made(tab) == made
   wait(1s)
   expect moves_made(tab) == made + 1
+}
+
+test "Cancel gives back the piece that was picked and its hint, and doesn't replay the last move" {
+  tab = open_duel()
+  click_cells(tab, "h3 f5 g4 h4")
+  tab.click("Hint")
+  wait(1s)
+  shown = tab.screen()
+  expect tab.count(css(".sliding")) == 1
+  arrange(tab)
+  click_cells(tab, "h3 f5 a1")
+  for key in ["escape", "u"] { tab.press(key) }
+  click_all(tab, ["Rules", "Got it", "Cancel"])
+  expect tab.screen() == shown and tab.count(css(".sliding")) == 0
+  expect (cells_with(tab, ".halo"), cells_with(tab, ".hint")) == ("h3", "f5")
+}
+
+test "a hint that's on its way is dropped" {
+  tab = open_duel()
+  click_cells(tab, "h3 f5 g4 h4")
+  tab.click("Hint")
+  arrange(tab)
+  wait(each(0s, 2s))
+  tab.click("Cancel")
+  wait(2s)
+  expect tab.count(css(".hint")) == 0
+  tab.click("Hint")
+  wait(2s)
+  expect tab.count(css(".hint")) == 1
+}
+
+test "a watched duel that was paused is still paused" {
+  tab = open_duel(seat: "Watch")
+  tab.click("Pause")
+  arrange(tab)
+  tab.click("Cancel")
+  wait(2s)
+  expect tab.is_visible("Paused") and moves_made(tab) == 0
+}
+
+test "a trial waits for Cancel, and is ended by Begin" {
+  tab = open_duel()
+  click_cells(tab, "h3")
+  open_trial(tab, "Pluck a Hair")
+  click_cells(tab, "h2 f4")
+  arrange(tab)
+  expect bodies(tab) == "i3=12" and tab.is_visible("Beginning will replace your unfinished duel.")
+  wait(5s)
+  if each(true, false) {
+    tab.click("Cancel")
+    expect tab.is_visible("Trial 4: Pluck a Hair") and moves_made(tab) == 1
+    wait(2s)
+    expect moves_made(tab) == 2
+  } else {
+    tab.click("Begin")
+    expect tab.count(css(".lesson")) == 0 and tab.is_visible("The Monkey King to move")
+  }
+}
+
+test "arranging in one tab saves nothing over the duel that another is playing" {
+  tab = open_duel()
+  click_cells(tab, "h3 f5")
+  tab.click("Undo")
+  arrange(tab)
+  other = open_duel()
+  click_cells(other, "i2")
+  click_cells(tab, "a1")
+  for key in ["u", "r"] { tab.press(key) }
+  tab.click("Cancel")
+  expect bodies(tab) == "h3=12" and bodies(open_tab("/")) == "i2=12"
+}
+
+test "a duel can be chosen, arranged and begun from the keyboard alone" {
+  set_time_limit(120s)
+  tab = open_tab("/")
+  tab.resize(1280, 800)
+  tab.focus("New duel")
+  tab.press("enter")
+  tab_to(tab, "The Pincer")
+  tab.press("space")
+  tab_to(tab, "Incense")
+  tab.press("left")
+  tab_to(tab, "Arrange")
+  tab.press("enter")
+  expect tab.is_focused("Guard")
+
+  tab_to(tab, "Body of 2")
+  tab.press("enter")
+  tab_to(tab, "Monkey of 6 at i3", key: "shift+tab")
+  for key in ["enter", "right", "space"] { tab.press(key) }
+  tab_to(tab, "Begin")
+  tab.press("enter")
+  expect bodies(tab) == "a3=6 i3=2 i4=2" and figures(tab)[2] == "19 moves left"
+  expect tab.is_focused("New duel")
+}
+
+fn tab_to(tab: BrowserTab, label: Str, key: Str = "tab") {
+  for _ in 0..30 {
+    if tab.is_focused(label) { return }
+    tab.press(key)
+  }
+
+  panic("the Tab key never got there")
+}
+
+test "the dialog and the arranging fit a phone, and the board holds still under a finger" {
+  set_time_limit(120s)
+  tab = open_tab("/")
+  tab.resize(each(390, 340), 800)
+  tab.click("New duel")
+  expect not tab.overflows_horizontally(css("dialog"))
+  tab.click("Arrange")
+  board = tab.bounding_box(css(".stage"))
+  for (tool, cell) in [("1", "a1"), ("Erase", "c3"), ("Guard", "e5")] {
+    put(tab, tool, cell)
+    expect not tab.overflows_horizontally(css("html")) and tab.bounding_box(css(".stage")) == board
+  }
 }
