@@ -1,6 +1,6 @@
 // The duel that's on the page, and the move that's being put together.
 import storage
-import ./play/arrangement { Change }
+import ./play/arrangement { Arrangement, Change }
 import ./play/duel { Turn, plays }
 import ./play/offers
 import ./play/session { Saved, Session, Setup }
@@ -18,10 +18,12 @@ const pause = 700ms
 const pause_after_capture = 1800ms
 
 live saved_duel = storage.slot("duel", Saved {})
+live saved_own = storage.slot<Arrangement?>("own", none)
 live saved_passes = storage.slot("passed", List<Trial>())
 
 // Each tab plays its own duel, and the one that a person changed last comes back after a reload.
 var session = @saved_duel.value.restore()
+pub live own_start = @saved_own.value?.start()
 pub live passed = @saved_passes.value
 
 pub live trial = @session.attempt?.trial
@@ -137,7 +139,9 @@ pub fn stop_arranging() { @session.stop_arranging() }
 
 pub fn begin_arranged() {
   finished = @draft else return
-  begin(finished.setup, finished.arrangement.start())
+  start = finished.arrangement.start() else return
+  @saved_own.set(finished.arrangement)
+  begin(finished.setup, start)
 }
 
 pub fn begin_trial(trial: Trial) {

@@ -11,5 +11,6 @@ test "a piece replaces what was there, and Clear keeps the odds" {
   odds = Odds { incense: 3, opener: :monkey_once }
   arranged.apply(:give(odds))
   arranged.apply(:clear)
-  expect arranged.pieces.all(piece => piece is :empty) and arranged.start().odds == odds
+  expect arranged.pieces.all(piece => piece is :empty) and arranged.odds == odds
+  expect arranged.start() is none
 }

@@ -1,8 +1,10 @@
-import test_tabs { BrowserTab, css, open_tab, wait }
+import json
+import test_tabs { BrowserTab, css, open_tab, role, wait }
 import ../reading {
   banner, bodies, cells_with, click_all, click_cells, figures, guards, moves_made, open_duel,
 }
 import ../rules/hex
+import ../rules/start { ring_with }
 import ./lessons { open_trial }
 import ./new_duel { chosen }
 
@@ -246,13 +248,119 @@ fn tab_to(tab: BrowserTab, label: Str, key: Str = "tab") {
 test "the dialog and the arranging fit a phone, and the board holds still under a finger" {
   set_time_limit(120s)
   tab = open_tab("/")
-  tab.resize(each(390, 340), 800)
-  tab.click("New duel")
+  tab.resize(each(390, 340), 700)
+  arrange(tab)
+  click_all(tab, ["Begin", "New duel"])
   expect not tab.overflows_horizontally(css("dialog"))
+    and not tab.overflows_horizontally(css(".halves"))
+  begin = tab.bounding_box("Begin")
+  expect begin.y + begin.height <= 700.0
   tab.click("Arrange")
   board = tab.bounding_box(css(".stage"))
   for (tool, cell) in [("1", "a1"), ("Erase", "c3"), ("Guard", "e5")] {
     put(tab, tool, cell)
     expect not tab.overflows_horizontally(css("html")) and tab.bounding_box(css(".stage")) == board
   }
+}
+
+// The ticket's fourth case: a duel that starts with 4 captured, and that Heaven can win at once.
+fn begin_short_handed(tab: BrowserTab) {
+  arrange(tab, choices: ["Play with a friend", "The Ring"])
+  put(tab, "7", "i3")
+  put(tab, "1", "a1")
+  click_all(tab, ["Heaven", "Begin"])
+}
+
+fn offered(tab: BrowserTab) -> Text {
+  tab.click("New duel")
+  names = ["My own", "This duel's"].filter(name => tab.count(role(:button, name)) == 1)
+  tab.click("Cancel")
+  names.join(", ")
+}
+
+test "missing strength starts as captured, and My own outlasts other duels and reloads" {
+  tab = open_tab("/")
+  begin_short_handed(tab)
+  expect figures(tab)[1] == "8 free, 4 captured"
+  click_cells(tab, "c3 b2")
+  expect tab.is_visible("Heaven wins") and figures(tab)[1] == "7 free, 5 captured"
+  tab.reload()
+  tab.click("Undo")
+  expect figures(tab)[1] == "8 free, 4 captured" and tab.is_disabled("Undo")
+  click_all(tab, ["Redo", "Play again", "New duel"])
+  expect chosen(tab) == "My own, 20, Heaven"
+
+  click_all(tab, ["The Pincer", "The Monkey King once", "Begin"])
+  tab.reload()
+  click_all(tab, ["New duel", "My own", "Begin"])
+  expect bodies(tab) == "a1=1 i3=7" and tab.is_visible("Heaven to move")
+  expect figures(tab)[2] == "20 moves left"
+  expect offered(tab) == "My own" and offered(open_tab("/", browser: "another")) == ""
+}
+
+test "only an arrangement that's begun changes My own" {
+  tab = open_tab("/")
+  arrange(tab)
+  tab.click("Cancel")
+  expect offered(tab) == ""
+  begin_short_handed(tab)
+  arrange(tab)
+  expect bodies(tab) == "a1=1 i3=7"
+  put(tab, "2", "a1")
+  if each(true, false) { tab.click("Cancel") } else { tab.reload() }
+  click_all(tab, ["New duel", "The Monkey King once", "Begin", "New duel"])
+  expect chosen(tab) == "My own, 20, The Monkey King once"
+  tab.click("My own")
+  expect chosen(tab) == "My own, 20, Heaven"
+  tab.click("Begin")
+  expect bodies(tab) == "a1=1 i3=7"
+}
+
+test "the dialog opens on this tab's arrangement, though another tab's is now My own" {
+  (tab, other) = (open_tab("/"), open_tab("/"))
+  begin_short_handed(tab)
+  arrange(other)
+  put(other, "9", "i3")
+  other.click("Begin")
+  expect (offered(tab), offered(other)) == ("My own, This duel's", "My own")
+  tab.click("New duel")
+  expect chosen(tab) == "This duel's, 20, Heaven"
+  tab.click("Begin")
+  expect bodies(tab) == "a1=1 i3=7"
+  click_all(tab, ["New duel", "My own", "Begin"])
+  expect bodies(tab) == "i3=9" and offered(tab) == "My own"
+}
+
+// The 61 pieces as they're saved.
+fn as_saved(changes: Str) -> Text { json.encode(ring_with("i3=7 a1=1 {changes}")) }
+
+test "a saved start that would be refused opens The Ring, and isn't offered as My own" {
+  set_time_limit(120s)
+  tab = open_tab("/")
+  begin_short_handed(tab)
+  click_cells(tab, "g4 h4 i3 i2")
+  tab.click("Undo")
+  kept = ["duel", "own"].map(key => (key, tab.stored(:local, key) else panic("it was saved")))
+  pieces = as_saved("")
+  alterations: List<(Text, Text)> = [
+    (pieces, as_saved("c3=.")),
+    (pieces, as_saved("i3=12")),
+    (pieces, as_saved("a1=. e5=8 i3=4")),
+    (pieces, as_saved("c3=. d4=G")),
+    (pieces, as_saved("c3=. b2=G")),
+    (pieces, pieces.replace(`"empty"]`, `"empty","empty"]`)),
+    (`"incense":20`, `"incense":0`),
+    (`"incense":20`, `"incense":21`),
+  ]
+  for (was, altered) in alterations {
+    for (key, text) in kept { tab.store(:local, key, text.replace(was, altered)) }
+    tab.reload()
+    expect (bodies(tab), guards(tab)) == ("i3=12", "c3 c4 c5 d3 d6 e3 e7 f3 f6 g3 g4 g5")
+    expect figures(tab)[2] == "20 moves left" and banner(tab).contains("slow to wake")
+    expect tab.is_disabled("Undo") and tab.is_disabled("Redo") and offered(tab) == ""
+  }
+
+  for (key, text) in kept { tab.store(:local, key, text) }
+  tab.reload()
+  expect bodies(tab) == "a1=1 i3=7" and tab.is_enabled("Redo") and offered(tab) == "My own"
 }

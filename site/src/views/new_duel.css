@@ -1,9 +1,15 @@
 .new-duel { width: min(56rem, 100vw - 1.5rem); max-width: none }
 .halves { display: grid; grid-template-columns: 1fr 1fr; gap: 1rem 1.6rem }
-.halves > div { display: grid; gap: 0.8rem; align-content: space-between }
+.halves > div { display: grid; grid-template-rows: 1fr auto; gap: 0.8rem }
 
 @media (max-width: 48rem) {
   .halves { grid-template-columns: 1fr }
+}
+
+/* If the choices don't all fit, they scroll, and the warning and the buttons stay in sight. */
+@media (min-height: 32rem) {
+  .new-duel[open], form { display: flex; flex-direction: column; min-height: 0 }
+  .halves { margin: -0.3rem; padding: 0.3rem; overflow-y: auto }
 }
 
 .options { display: grid; grid-template-columns: 1fr 1fr; gap: 0.5rem }
@@ -25,6 +31,16 @@
 
 .options button[aria-pressed="true"] { border-color: var(--gold); background: #f6c45322 }
 .formations button { padding-inline: 0.2rem; font-size: clamp(0.75rem, 3.4vw, 1em); line-height: 1.25 }
+.formations .arranged {
+  grid-column: 1 / -1;
+  grid-template-columns: 5.5rem auto;
+  gap: 0.8rem;
+  place-content: center;
+  align-items: center;
+  padding-block: 0.4rem;
+}
+
+.seats button { align-content: center; padding-inline: 0 }
 .faces { display: flex }
 small { color: var(--faint); font-weight: 400 }
 p { margin: 0; color: var(--peach) }

@@ -49,7 +49,7 @@ pub view Warning() {
 }
 
 view Players(edit setup: Setup) {
-  <div class="options" role="group" aria-label="Who plays">
+  <div class="options seats" role="group" aria-label="Who plays">
     for choice in Seat.all {
       <button
         type="button"
@@ -84,20 +84,35 @@ view Players(edit setup: Setup) {
 }
 
 view Formations(edit start: Start) {
+  // Another tab may begin an arrangement meanwhile, but the one that's chosen here has to stay.
+  var own = game.own_start
+  live current = game.chosen_start
+
   <div class="options formations" role="group" aria-label="Formation">
     for i, choice in standard key i {
-      <button
-        type="button"
-        class="plain"
-        aria-label={formation_label(choice.formation)}
-        aria-pressed={@start.formation == choice.formation}
-        on.click={@start = choice}
-      >
-        <Miniature pieces={choice.formation.pieces()}/>
-        {formation_label(choice.formation)}
-      </button>
+      <Tile name={formation_label(choice.formation)} choice={choice} start={edit @start}/>
+    }
+    if @own is some(own) {
+      <Tile name={formation_label(own.formation)} choice={own} start={edit @start}/>
+    }
+    if @current.formation is :arranged(_) and @own?.formation != @current.formation {
+      <Tile name="This duel's" choice={@current} start={edit @start}/>
     }
   </div>
+}
+
+view Tile(name: Str, choice: Start, edit start: Start) {
+  <button
+    type="button"
+    class="plain"
+    class.arranged={choice.formation is :arranged(_)}
+    aria-label={name}
+    aria-pressed={@start.formation == choice.formation}
+    on.click={@start = choice}
+  >
+    <Miniature pieces={choice.formation.pieces()}/>
+    {name}
+  </button>
 }
 
 table seat_label(seat: Seat) -> Str {
