@@ -43,6 +43,9 @@ pub type Session {
 
 // A duel in The Ring, with its own odds.
 pub fn Session.new(chosen: Setup) -> Session {
+  claim result.is_fresh(chosen, Start {})
+
+  prove Start {}.position() == opening
   Session { chosen, start: Start {}, full_duel: Duel(opening) }
 }
 
