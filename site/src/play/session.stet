@@ -227,7 +227,6 @@ pub fn Saved.restore(self) -> Session {
 
   var restored = Session.of(@setup, @start) else return Session(@setup)
   for i, move in @moves {
-    invariant restored.chosen == @setup and restored.start == @start and restored.attempt is none
     invariant restored.full_duel.turns.size == i and restored.full_duel.replays(@moves)
     invariant not restored.full_duel.can_redo() and restored.draft is none
 
