@@ -15,8 +15,11 @@
 }
 
 .tools .plain { border: 1px solid var(--rule) }
-.tools .plain:hover { border-color: var(--gold) }
 .tools [aria-pressed="true"] { color: var(--night); background: var(--gold) }
+
+@media (hover: hover) {
+  .tools .plain:hover { border-color: var(--gold) }
+}
 
 .counts {
   display: grid;
