@@ -78,6 +78,8 @@ Heaven has about 30 moves, and uses alpha-beta, one to four moves deep. It first
 
 A proof says nothing of a call that panics or never ends, unless that's ruled out below, or of running out of memory.
 
+- **No duel begins from a start that would be refused,** and every later position follows from its start by the rules. So all that's below holds from every start. A start is refused just when one of the five reasons applies, and the first is given, with its true figure or the first such cell. That takes as given which bodies count as surrounded, and the order of the cells' names.
+- A duel's first position has the start's pieces and incense, and isn't over. Heaven has the first move just when it opens and a guard can march, and is slow to wake just when the Monkey King opens twice.
 - **Strength on the board plus strength captured is always 12.** There are also always twelve guards, and none is in the garden.
 - **A move delivers just the strength that it sends.** Then every surrounded body is captured, and no other, and what's counted as captured is their strength. Which bodies count as surrounded is only tested.
 - **No double has less than one whole unit.** This is the type of a body's strength, and no move panics by trying to make one.
@@ -86,42 +88,46 @@ A proof says nothing of a call that panics or never ends, unless that's ruled ou
 - The list of moves has every move that's allowed, and no other. Each move on offer is allowed, and its number is the strength that would stand there before any capture.
 - **The marks on the offers are true.** A move is marked as winning just when it wins. A move with no mark captures nothing, gives the Monkey King no win in one move if it's a march, and if it's his own, lets no march capture a body unless that body had no part in the move and was in danger already. The bodies that are listed as in danger are just those that a march could capture, except before his last move, when none is.
 - Whoever's turn it is has a move until the duel ends. Each of the Monkey King's moves burns incense, and Heaven never moves twice in a row.
-- **The computer answers with an allowed move** in every duel or trial that isn't over, and a duel accepts any allowed move. Its search ends, and can only panic by running out of stack or by overflowing its count of positions or visits. How long it takes isn't proved.
+- **The computer answers with an allowed move** in every duel or trial that isn't over, and a duel accepts any allowed move unless it's waiting for an arrangement. Its search ends, and can only panic by running out of stack or by overflowing its count of positions or visits. How long it takes isn't proved.
 - Alpha-beta gives minimax's score at every depth, and of the marches that leave no win in one move, none scores better than the one that's chosen by more than the level's whim, which is how far its commander may misjudge. That takes the judge's scores, and each level's depth and whim, as given.
 - **Undo** goes back to just before the last move that a person made, and keeps every earlier turn. If there's no such move, it changes nothing.
 - **Undo and then Redo gives back exactly the same duel** or trial, with its whole history and all else that could be redone. Redo puts back one move of a person's, and the computer's that followed it. If there's nothing to redo, it changes nothing, and after any move there's nothing to redo.
-- **What's saved brings back the same duel,** with its history, side and level and all that can be redone, and reads back from JSON.
-- **No saved text puts a position on the board that the rules couldn't reach,** at once or by Redo. Its moves are replayed from the opening up to the first that isn't allowed, and so are the ones that it says were undone. Those only count if the first list was all allowed, and leaves a person to move.
+- **What's saved brings back the same duel,** with its start, odds, history, side and level and all that can be redone, and reads back from JSON.
+- **No saved text puts a position on the board that the rules couldn't reach,** at once or by Redo. If its start is refused, it gives a new duel in The Ring, with nothing to undo or redo. Otherwise its moves are replayed from that start up to the first that isn't allowed, and so are the ones that it says were undone. Those only count if the first list was all allowed, and leaves a person to move.
 - Playing a trial never changes the duel that's waiting, or what can be redone in it.
+- **While the player arranges, nothing changes the waiting duel or trial,** its players, its start or what can be redone in it. A move, Undo and Redo do nothing then.
 
-The proofs stop at the page. None covers game.stet or the views, so none says that the computer is asked at the right time, that its move is played on the board that it was meant for, that a late hint is dropped, or that the browser is told to save.
+The proofs stop at the page. None covers game.stet or the views, so none says that the computer is asked at the right time, that its move is played on the board that it was meant for, that a late hint is dropped, that only Begin replaces a duel, or when the browser is told to save.
 
 ### Only tested
 
-- What the rules allow: the board's geometry, how far each move goes, which bodies count as surrounded, the turns and the endings. The claims take these as given, so rules/model.tests writes them a second time, and compares the two on every move that can be written, in over a hundred positions.
+- What the rules allow: the board's geometry, how far each move goes, which bodies count as surrounded, the turns and the endings. The claims take these as given, so rules/model.tests writes them a second time, and compares the two on every move that can be written, in over a hundred positions. It does the same for a thousand starts, allowed and refused.
+- Each formation's pieces and odds, what the tools do, and the wording of each refusal.
+- **That arranging saves nothing until Begin,** and that the computer, a hint and the keys wait for it.
+- What My own is, that it's kept, and that it isn't offered if it would be refused.
 - How well the searches play. The judge's figures are worked out by hand, and each commander has to see a win that the one below him misses. The tree search is given wins and traps to find, and is checked by brute force when it's sure.
 - That each trial can be won against any defense, by which first moves, and that following the hints wins it.
 - That every allowed move is on offer, and that each mark is drawn.
 - **A hint never changes a choice that was made after asking for it.** Each way to pick a piece, put it down or choose a strength is tried.
-- When the New duel dialog warns.
+- When the New duel dialog and the arranging board warn, and that both work by keyboard and fit a phone.
 - That no tag covers a face, a strength or a name, that names are large enough on a phone, and that the chronicle's lines are whole. These are measured in Chromium, in a few positions.
 - That the computer still moves, and a hint still comes, where no worker can be started. A page test can't take the worker away, so it has thinker.stet give no answer without trying one.
 - All else that the page shows and does. That includes a duel of 38 moves that's reloaded after each, undone and redone, a save from an earlier build, two tabs at once, full storage, searches that are overtaken, and that no button appears under a click that was meant for another as a duel ends.
 
-Nothing tests how the music sounds, or how faint a name is. That thinker.stet gives no answer when a real browser has no workers, or refuses their script, has only been tried by hand. So has the time that thinking takes: about half a second for a move at Hard, on one machine.
+Nothing tests how the music sounds, or how faint a name is. That thinker.stet gives no answer when a real browser has no workers, or refuses their script, has only been tried by hand. So has the time that thinking takes: about half a second for a move at Hard, on one machine. A march at Hard can take longer where many look alike, and took 4 to 5 seconds when Heaven opened The Ring or The Watchtowers.
 
 ### Checked as it runs
 
-Saved text is checked as it's read. If it isn't a saved duel, as when it names a double of no strength, the page starts a new one. Each of the computer's moves is checked against the board that's on the page, and one that isn't allowed there is a panic.
+Saved text is checked as it's read. If it isn't a saved duel, as when it names a double of no strength, the page starts a new one. The start that the dialog or Play again passes on is checked, and one that's refused is a panic, which leaves the duel as it was. Each of the computer's moves is checked against the board that's on the page, and one that isn't allowed there is a panic.
 
 ## The code
 
 | In site/src | What it has |
 |-|-|
-| rules/ | The board, the moves and the threats, with their claims |
+| rules/ | The board, the starts, the moves and the threats, with their claims |
 | search/ | The two searches, and the judge that they share |
 | rules/proofs/, search/proofs/, play/proofs/ | The lemmas behind their claims |
-| play/ | A duel's history, the moves on offer, the trials and the wording |
+| play/ | A duel's history, the moves on offer, the trials, an arrangement and the wording |
 | game.stet | The state of the duel that's on the page |
 | thinker.stet | The call of a worker, behind a port that tests can answer |
 | views/ | The drawings and the controls, each with its styles |
