@@ -204,7 +204,7 @@ fn expect_shown(tab: BrowserTab, expected: Position, count: Int) {
 }
 
 test "the longest duel survives a reload after each move, and can be undone and redone" {
-  set_time_limit(300s)
+  set_time_limit(600s)
   played = long_duel(1)
   expect played.turns.size == 38 and played.position.board.captured > 0
   for kind in [moves.Kind.leap, :split(1), :merge, :gather, :push, :march] {

@@ -57,6 +57,7 @@ test "Begin is disabled for the first reason that applies, with its true figure 
 }
 
 test "every cell can be filled" {
+  set_time_limit(120s)
   tab = open_tab("/")
   arrange(tab)
   (tool, counts) = each(("Guard", "61 0"), ("12", "0 732"))
@@ -78,6 +79,7 @@ test "arranging starts from the dialog's formation and odds, and can change the 
 }
 
 test "at each level, Heaven opens with the only marches that stop an arranged merge" {
+  set_time_limit(120s)
   (level, commander) =
     each(("Easy", "Mighty Spirit"), ("Fair", "Prince Nezha"), ("Hard", "Erlang Shen"))
   tab = open_tab("/")

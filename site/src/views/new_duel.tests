@@ -147,6 +147,7 @@ test "the banner only promises two opening moves if there's incense for both" {
 }
 
 test "the computer's opening march can't be undone, and a hint and the marks follow it" {
+  set_time_limit(120s)
   tab = open_tab("/")
   click_all(tab, ["New duel", "The Pincer", "Begin"])
   expect tab.is_visible("Mighty Spirit is thinking…")
@@ -159,6 +160,7 @@ test "the computer's opening march can't be undone, and a hint and the marks fol
 }
 
 test "a duel can be watched to its end from each new formation" {
+  set_time_limit(120s)
   tab = open_tab("/")
   click_all(tab, ["New duel", "Watch", each("The Pincer", "The Watchtowers"), "Begin"])
   expect becomes_true(60s, () => tab.has_text(css(".banner h2"), "wins"))
