@@ -1,6 +1,6 @@
 # A Handful of Monkey Hairs
 
-A duel from *Journey to the West*, as a web page. Twelve guards ring the peach garden. The Monkey King splits into doubles to get past them, and has to pull himself together again before he's surrounded. Play either side against the computer at three levels, play with a friend, or watch. Start from one of three formations or arrange your own, and give odds. Eight short trials teach the rules.
+A duel from *Journey to the West*, as a web page. Twelve guards ring the peach garden. The Monkey King splits into doubles to get past them, and has to pull himself together again before he's surrounded. Play either side against the computer at three levels, play with a friend, or watch. Start from one of three formations, from the position on the board or from an arrangement of your own, and give odds. Eight short trials teach the rules.
 
     stet run --watch    # serves it at http://127.0.0.1:8080
     stet test           # needs Node 22.15 or later, and Chromium
@@ -26,7 +26,7 @@ Each cell shows its name, on a dark plate if it's occupied. A body's strength is
 
 ### Formations and odds
 
-The New duel dialog offers these for any players and level.
+The New duel dialog offers these for any players and level, three to a row. If it doesn't fit the window, it says "Scroll for more" until you reach its end.
 
 | Formation | Guards | Bodies | Who opens | Incense |
 |-|-|-|-|-|
@@ -34,11 +34,14 @@ The New duel dialog offers these for any players and level.
 | The Pincer | Around the garden | 6 at a3 and 6 at i3 | Heaven | 20 |
 | The Watchtowers | b1, b6, c4, d3, d6, e2, e8, f3, f6, g4, h1 and h6 | 12 at i3 | The Monkey King twice | 20 |
 | My own, once there is one | As arranged | As arranged | As arranged | As arranged |
+| From here, once someone has moved | As on the board | As on the board | Whoever is to move: Heaven, or the Monkey King once | What's left |
 
 - **The odds** are the incense, from 1 to 20, and who opens: the Monkey King twice, the Monkey King once, or Heaven. Choosing a formation resets both to its own. If Heaven opens and no guard can march, the Monkey King moves. With 1 incense he only has one move, so the banner doesn't promise two.
-- The dialog opens on the start and odds of this tab's duel, during a trial too. Play again repeats them.
-- **My own** is the last arrangement that was begun in this browser, with the odds that it had then. Only Begin on the arranging board changes it, so Play again doesn't, and nor does giving it other odds in the dialog.
-- If this tab's duel began from an arrangement that isn't My own, as when another tab has begun a newer one, the dialog offers that too, as "This duel's".
+- The dialog opens on the start and odds of this tab's duel, during a trial too. Play again repeats them. Just one formation shows as chosen, even if two have the same pieces.
+- **My own** is the last arrangement that was begun in this browser, with the odds that it had then. Only Begin on the arranging board changes it, so Play again doesn't, and nor does giving it other odds in the dialog, or beginning From here.
+- **From here** is the position that was on the board when the dialog opened, even if the computer moves meanwhile. During a trial, that's the trial's. It begins a new duel, with an empty chronicle, in which what was captured stays captured. Until Begin, choosing or arranging it changes nothing.
+- From here isn't offered if the chronicle was empty when the dialog opened. Nor is it if the duel or trial was over, since no duel may begin that's already won or has no incense. Undo the ending, and it's offered again.
+- If this tab's duel began From here or from an arrangement, and My own doesn't have the same pieces, the dialog offers that start too, as "This duel's". That happens to an arrangement when another tab has begun a newer one.
 
 ### Arranging
 
