@@ -90,6 +90,24 @@ pub fn Session.has_unfinished_duel(self) -> Bool {
     and (@full_duel.can_take_back(@chosen.seat) or @full_duel.can_redo())
 }
 
+// The position on the board, as the start of a new duel.
+pub fn Session.start_from_here(self) -> Start? {
+  spec shown = @current()
+  claim (result is none) == (shown.turns.is_empty() or shown.position.ending() is not none)
+
+  // The new duel isn't refused, and has the same pieces, tally, side to move and allowed moves.
+  claim if result is some(here) {
+    every setup: Setup {
+      Session.of(setup, here)?.full_duel.position == shown.position
+    }
+  }
+
+  claim never panics
+
+  current = @current()
+  if current.turns.is_empty() { none } else { Start.at(current.position) }
+}
+
 pub fn Session.begin_trial(edit self, trial: Trial) {
   if @draft is not none { return }
   proof trials.starts_playable(trial)

@@ -1,7 +1,7 @@
 import random
 import ../rules/choices
 import ../rules/position { Position, move_of }
-import ../rules/start { Odds, haphazard, ring_with, standard }
+import ../rules/start { Odds, Opener, haphazard, ring_with, standard }
 
 // A duel as a plain stack of its positions, who plays it, and that stack as each Undo found it.
 data Story { positions: List<Position>, seat: Seat, before_undos: List<List<Position>> = [] }
@@ -133,4 +133,36 @@ test "a saved start that's refused gives The Ring, without even the moves that T
   expect Session.of(setup, start) is none
   expect Saved { setup, start, moves: [step] }.restore() == Session(setup)
   expect Saved { setup, start, undone: [step] }.restore() == Session(setup)
+}
+
+test "all through a duel or a trial, From here begins at the position on the board" (seed: u32) {
+  var rng = random.new(seed), session = Session(Setup { seat: :both })
+  match each("ring", "arranged", "trial") {
+    "arranged" => session = Session.of(Setup {}, allowed_start(edit rng)) else panic("it's allowed")
+    "trial" => session.begin_trial(Trial.all[rng.below(Trial.all.size)])
+    else => {}
+  }
+
+  expect session.start_from_here() is none
+  while rng.choice(choices.all(session.current().position)) is some(move) {
+    expect session.play(move)
+    now = session.current().position
+    if now.ending() is not none { break }
+    here = session.start_from_here() else panic("someone has moved, and nobody has won")
+    opener = if now.turn == :heaven { Opener.heaven } else { Opener.monkey_once }
+    expect here.odds == Odds { incense: now.incense, opener }
+
+    begun = Session.of(Setup {}, here) else panic("a duel that isn't over can be carried on")
+    expect begun.current() == Duel(now)
+    expect json.decode<Saved>(json.encode(begun.to_saved())).restore() == begun
+  }
+
+  expect session.start_from_here() is none
+}
+
+fn allowed_start(edit rng: random.Rng) -> Start {
+  loop {
+    tried = haphazard(rng.below(1_000_000))
+    if tried.position() is not none { return tried }
+  }
 }

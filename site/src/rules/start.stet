@@ -108,6 +108,25 @@ pub fn Start.position(self) -> Position? {
   Position { board, turn, incense: @odds.incense, is_heaven_asleep: @odds.opener == :monkey_twice }
 }
 
+// The start that carries on from a position. This is none if the duel is over there.
+pub fn Start.at(position: Position) -> Start? {
+  proved require position.is_playable() and not position.is_heaven_asleep
+  claim (result is none) == (position.ending() is not none)
+  claim if result is some(resumed) { resumed.position() == position }
+  claim if result is some(resumed) {
+    resumed.odds.opener == if position.turn == :heaven { Opener.heaven } else { Opener.monkey_once }
+  }
+
+  claim never panics
+
+  if position.ending() is not none { return none }
+  opener = if position.turn == :heaven { Opener.heaven } else { Opener.monkey_once }
+  Start {
+    formation: :arranged(position.board.pieces),
+    odds: Odds { incense: position.incense, opener },
+  }
+}
+
 const pincer_board = picture.read("""
         . . 6 . .
        . . . . . .
