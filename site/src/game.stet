@@ -32,6 +32,7 @@ pub live is_arranging = @draft is not none
 pub live is_trial_won = @session.trial_won() is not none
 pub live chosen_setup = @session.chosen
 pub live chosen_start = @session.start
+pub live start_from_here = @session.start_from_here()
 pub live has_unfinished_duel = @session.has_unfinished_duel()
 pub live setup = @session.setup()
 pub live current = @session.current()

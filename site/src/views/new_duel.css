@@ -31,14 +31,6 @@
 
 .options button[aria-pressed="true"] { border-color: var(--gold); background: #f6c45322 }
 .formations button { padding-inline: 0.2rem; font-size: clamp(0.75rem, 3.4vw, 1em); line-height: 1.25 }
-.formations .arranged {
-  grid-column: 1 / -1;
-  grid-template-columns: 5.5rem auto;
-  gap: 0.8rem;
-  place-content: center;
-  align-items: center;
-  padding-block: 0.4rem;
-}
 
 .seats button { align-content: center; padding-inline: 0 }
 .faces { display: flex }

@@ -83,36 +83,44 @@ view Players(edit setup: Setup) {
   </div>
 }
 
-view Formations(edit start: Start) {
-  // Another tab may begin an arrangement meanwhile, but the one that's chosen here has to stay.
-  var own = game.own_start
-  live current = game.chosen_start
+data Choice { key name: Text, start: Start }
 
-  <div class="options formations" role="group" aria-label="Formation">
-    for i, choice in standard key i {
-      <Tile name={formation_label(choice.formation)} choice={choice} start={edit @start}/>
-    }
-    if @own is some(own) {
-      <Tile name={formation_label(own.formation)} choice={own} start={edit @start}/>
-    }
-    if @current.formation is :arranged(_) and @own?.formation != @current.formation {
-      <Tile name="This duel's" choice={@current} start={edit @start}/>
-    }
-  </div>
+fn formations_on_offer() -> List<Choice> {
+  var starts = copy standard
+  if game.own_start is some(own) { starts.push(own) }
+  var choices = starts.map(start => Choice { name: formation_label(start.formation), start })
+  if not starts.any(start => start.formation == game.chosen_start.formation) {
+    choices.push(Choice { name: "This duel's", start: game.chosen_start })
+  }
+
+  if game.start_from_here is some(here) { choices.push(Choice { name: "From here", start: here }) }
+  choices
 }
 
-view Tile(name: Str, choice: Start, edit start: Start) {
-  <button
-    type="button"
-    class="plain"
-    class.arranged={choice.formation is :arranged(_)}
-    aria-label={name}
-    aria-pressed={@start.formation == choice.formation}
-    on.click={@start = choice}
-  >
-    <Miniature pieces={choice.formation.pieces()}/>
-    {name}
-  </button>
+view Formations(edit start: Start) {
+  // The computer may move meanwhile, or another tab begin an arrangement, but these have to stay.
+  var choices = formations_on_offer()
+
+  // From here can have the same pieces as this duel's start. It's last, so it isn't the one found.
+  var chosen = @choices.find_where(choice => choice.start.formation == @start.formation)
+
+  <div class="options formations" role="group" aria-label="Formation">
+    for i, choice in @choices {
+      <button
+        type="button"
+        class="plain"
+        aria-label={choice.name}
+        aria-pressed={@chosen == i}
+        on.click={
+          @chosen = i
+          @start = choice.start
+        }
+      >
+        <Miniature pieces={choice.start.formation.pieces()}/>
+        {choice.name}
+      </button>
+    }
+  </div>
 }
 
 table seat_label(seat: Seat) -> Str {

@@ -2,6 +2,7 @@ import test_tabs { BrowserTab, becomes_true, css, open_tab, wait }
 import ../reading {
   banner, bodies, click_all, click_cells, figures, guards, markers, moves_made, open_duel,
 }
+import ./arranging { arrange, put }
 import ./lessons { open_trial }
 
 with test_tabs
@@ -61,6 +62,7 @@ test "it goes by this tab's duel, and not by a trial or another tab's" {
 // The formation that's chosen, if the dialog is open, and the odds.
 pub fn chosen(tab: BrowserTab) -> Text {
   formations = css(".formations [aria-pressed='true']")
+  expect tab.count(formations) <= 1
   formation = if tab.count(formations) == 0 {
     none
   } else {
@@ -173,4 +175,234 @@ test "a computer's move in one tab isn't saved over a duel that only differs in 
   wait(2s)
   tab.reload()
   expect moves_made(watched) > 0 and moves_made(tab) == 0 and guards(tab) == watchtowers
+}
+
+// The formations that the open dialog offers after the standard three.
+fn extras(tab: BrowserTab) -> Text {
+  count = tab.count(css(".formations button"))
+  names = List.filled_by(count, i => tab.name_of(css(".formations button:nth-child({i + 1})")))
+  expect names[..3] == ["The Ring", "The Pincer", "The Watchtowers"]
+  names[3..].join(", ")
+}
+
+fn begin_from_here(tab: BrowserTab, choices: [Str] = []) {
+  click_all(tab, ["New duel", "From here"])
+  click_all(tab, choices)
+  tab.click("Begin")
+}
+
+test "From here is offered after a move, and begins there without a second opening move" {
+  tab = open_duel()
+  tab.click("New duel")
+  expect extras(tab) == ""
+  tab.click("Cancel")
+  click_cells(tab, "h3")
+  tab.click("New duel")
+  expect extras(tab) == "From here" and chosen(tab) == "The Ring, 20, The Monkey King twice"
+  tab.click("From here")
+  expect chosen(tab) == "From here, 19, The Monkey King once"
+  tab.click("Begin")
+  expect bodies(tab) == "h3=12" and tab.is_visible("Nobody has moved yet.")
+  expect tab.is_disabled("Undo") and not banner(tab).contains("slow to wake")
+  click_cells(tab, "f5")
+  expect bodies(tab) == "f5=3 h3=9"
+  expect tab.is_visible("Heaven to move") and figures(tab)[2] == "18 moves left"
+}
+
+test "what was captured stays captured, and a reload and Undo keep to the new start" {
+  tab = open_duel()
+  click_cells(tab, "i4")
+  tab.click("Send 3")
+  click_cells(tab, "i5 g5 h5")
+  tab.click("New duel")
+  tab.click("From here")
+  expect tab.texts(css("[aria-label='From here'] .double")) == ["9"]
+  expect tab.count(css("[aria-label='From here'] .post")) == 12
+  tab.click("Begin")
+  for _ in 0..2 {
+    expect (bodies(tab), guards(tab)) == ("i4=9", "c3 c4 c5 d3 d6 e3 e7 f3 f6 g3 g4 h5")
+    expect figures(tab)[1..] == ["9 free, 3 captured", "18 moves left"]
+    expect tab.is_visible("The Monkey King to move") and tab.is_disabled("Undo")
+    tab.click("New duel")
+    expect extras(tab) == "This duel's" and chosen(tab) == "This duel's, 18, The Monkey King once"
+    tab.click("Cancel")
+    click_cells(tab, "h4")
+    tab.reload()
+    expect bodies(tab) == "h4=9"
+    tab.click("Undo")
+  }
+
+  expect tab.stored(:local, "own") is none
+}
+
+test "at each level, the computer takes the Monkey King's win from here, and again on Play again" {
+  set_time_limit(120s)
+  tab = open_duel()
+  click_cells(tab, "h3 f5 g4 h4")
+  begin_from_here(tab, choices: ["Command Heaven", each("Easy", "Fair", "Hard")])
+  for _ in 0..2 {
+    expect moves_made(tab) == 0
+    wait(5s)
+    expect tab.texts(css(".chronicle li")) == ["9 at h3 merges into f5, making 12."]
+    expect tab.is_visible("The Monkey King wins")
+    tab.click("Play again")
+  }
+}
+
+test "at each level, the computer takes Heaven's win from here if the odds let it open" {
+  set_time_limit(120s)
+  (level, commander) =
+    each(("Easy", "Mighty Spirit"), ("Fair", "Prince Nezha"), ("Hard", "Erlang Shen"))
+  tab = open_duel()
+  click_cells(tab, "h3 f5 g4 h4")
+  begin_from_here(tab, choices: ["Be the Monkey King", level, "Heaven"])
+  expect tab.is_visible("{commander} is thinking…")
+  wait(5s)
+  expect tab.texts(css(".chronicle li")) is [
+    "A guard marches from g3 to h2. Heaven captures 9 at h3!"
+      | "A guard marches from h4 to i3. Heaven captures 9 at h3!",
+  ]
+  expect tab.is_visible("Heaven wins") and figures(tab)[1] == "3 free, 9 captured"
+}
+
+test "From here is the trial's position as the dialog found it, though Heaven has answered since" {
+  tab = open_tab("/")
+  open_trial(tab, "Pluck a Hair")
+  posts = guards(tab)
+  click_cells(tab, "h2 f4")
+  tab.click("New duel")
+  wait(5s)
+  expect moves_made(tab) == 2 and guards(tab) != posts
+  click_all(tab, ["Play with a friend", "From here", "Begin"])
+  expect tab.count(css(".lesson")) == 0 and moves_made(tab) == 0
+  expect (bodies(tab), guards(tab)) == ("e5=5 f4=3 h2=4", posts)
+  expect tab.is_visible("Heaven to move") and figures(tab)[2] == "1 move left"
+}
+
+test "From here can still be begun if the computer ends the duel behind the dialog" {
+  tab = open_tab("/")
+  click_cells(tab, "h3 g3")
+  click_all(tab, ["New duel", "From here"])
+  wait(2s)
+  expect tab.has_text(css(".banner h2"), "Heaven wins")
+  click_all(tab, ["Command Heaven", "Begin"])
+  wait(2s)
+  expect bodies(tab) == "g3=12" and moves_made(tab) == 0 and tab.is_visible("Your move")
+}
+
+test "a duel that's begun from here while the computer thinks gets no stale move" {
+  tab = open_tab("/")
+  click_cells(tab, "h3 f5")
+  wait(each(300ms, 705ms))
+  begin_from_here(tab, choices: ["Command Heaven"])
+  wait(5s)
+  expect bodies(tab) == "f5=3 h3=9" and moves_made(tab) == 0
+}
+
+test "From here isn't offered if the chronicle that was showing had no line in it" {
+  tab = open_duel(seat: "Watch")
+  tab.click("New duel")
+  wait(2s)
+  expect moves_made(tab) > 0 and extras(tab) == ""
+  click_all(tab, ["Cancel", "New duel"])
+  expect extras(tab) == "From here"
+  tab.click("Cancel")
+  open_trial(tab, "Fiery Eyes")
+  tab.click("New duel")
+  expect extras(tab) == ""
+}
+
+test "From here isn't offered after any ending, until that's undone" {
+  (incense, clicks, ending) = each(
+    ("20", "h3 g3 g4 h3", "Too many doubles"),
+    ("2", "h3 h4", "The incense has burned out"),
+    ("20", "h3 f5 g4 h4 h3", "He eats the peaches"),
+  )
+  tab = open_tab("/")
+  click_all(tab, ["New duel", "Play with a friend"])
+  tab.type("Incense", incense)
+  tab.click("Begin")
+  click_cells(tab, clicks)
+  if tab.count(css(".unions button")) > 0 { tab.click("Merge into f5 (12)") }
+  expect banner(tab).contains(ending)
+  tab.click("New duel")
+  expect extras(tab) == ""
+  click_all(tab, ["Cancel", "Undo", "New duel"])
+  expect extras(tab) == "From here"
+}
+
+test "arranging From here leaves the duel, its Redo and the save alone, until it's My own" {
+  tab = open_duel()
+  click_cells(tab, "h3 f5 c3 b2")
+  tab.click("Undo")
+  saved = tab.stored(:local, "duel")
+  click_all(tab, ["New duel", "From here", "Cancel"])
+  arrange(tab, choices: ["From here"])
+  expect (bodies(tab), guards(tab)) == ("f5=3 h3=9", ring)
+  expect chosen(tab) == "No formation, 18, Heaven"
+  put(tab, "Erase", "c3")
+  tab.click("Cancel")
+  expect tab.stored(:local, "duel") == saved and tab.stored(:local, "own") is none
+  tab.click("Redo")
+  expect guards(tab) == "b2 c4 c5 d3 d6 e3 e7 f3 f6 g3 g4 g5"
+
+  tab.click("Undo")
+  arrange(tab, choices: ["From here"])
+  click_all(tab, ["Begin", "New duel"])
+  expect extras(tab) == "My own" and chosen(tab) == "My own, 18, Heaven"
+  click_all(tab, ["The Ring", "Begin", "New duel", "My own", "Begin"])
+  expect (bodies(tab), guards(tab)) == ("f5=3 h3=9", ring)
+}
+
+test "choosing and arranging From here saves nothing over another tab's duel" {
+  tab = open_duel()
+  click_cells(tab, "h3")
+  click_cells(open_duel(), "i2")
+  arrange(tab, choices: ["From here"])
+  expect bodies(tab) == "h3=12"
+  tab.click("Cancel")
+  expect bodies(open_tab("/")) == "i2=12"
+}
+
+// The dialog is open on all six formations, and the last two have the same pieces.
+fn open_all_six() -> BrowserTab {
+  tab = open_tab("/")
+  arrange(tab, choices: ["Play with a friend"])
+  put(tab, "9", "i3")
+  tab.click("Begin")
+  click_cells(tab, "h3")
+  begin_from_here(tab)
+  click_cells(tab, "h4 c3 b2 h3 b2 c3")
+  tab.click("New duel")
+  expect extras(tab) == "My own, This duel's, From here"
+  tab
+}
+
+test "just one of the six formations shows as chosen, and My own is as it was" {
+  tab = open_all_six()
+  expect chosen(tab) == "This duel's, 19, The Monkey King once"
+  tab.click("From here")
+  expect chosen(tab) == "From here, 17, The Monkey King once"
+  tab.type("Incense", "19")
+  expect chosen(tab) == "From here, 19, The Monkey King once"
+  tab.click("This duel's")
+  expect chosen(tab) == "This duel's, 19, The Monkey King once"
+  tab.click("My own")
+  expect chosen(tab) == "My own, 20, The Monkey King twice"
+  tab.click("Begin")
+  expect bodies(tab) == "i3=9"
+}
+
+test "a start from here is This duel's even with The Ring's pieces, but not with My own's" {
+  (first, name) = each(("Begin", "This duel's"), ("Arrange", "My own"))
+  tab = open_tab("/")
+  click_all(tab, ["New duel", "Play with a friend", first])
+  if first == "Arrange" { tab.click("Begin") }
+  click_cells(tab, "h3 i3")
+  own = tab.stored(:local, "own")
+  click_all(tab, ["New duel", "From here"])
+  expect chosen(tab) == "From here, 18, Heaven"
+  click_all(tab, ["Begin", "New duel"])
+  expect extras(tab) == name and chosen(tab) == "{name}, 18, Heaven"
+  expect tab.stored(:local, "own") == own
 }
