@@ -1,5 +1,6 @@
 // The dialog that starts a duel. Nothing changes until its form is sent, or the
 // player goes on to arrange.
+import icons { Icon }
 import widgets/dialog
 import ../game
 import ../play/duel { Seat, plays }
@@ -27,12 +28,18 @@ pub view NewDuel(on.close) {
   <dialog.Dialog class="new-duel" aria-label="Choose a duel" on.close={on.close()}>
     <form on.submit={begin()}>
       <h2>"A new duel"</h2>
-      <div class="halves">
-        <div><Players setup={edit @setup}/></div>
-        <div>
-          <Formations start={edit @start}/>
-          <OddsFields odds={@start.odds} on.change={@start.odds = value}/>
+      <div class="choices">
+        <div class="halves">
+          <div><Players setup={edit @setup}/></div>
+          <div>
+            <Formations start={edit @start}/>
+            <OddsFields odds={@start.odds} on.change={@start.odds = value}/>
+          </div>
         </div>
+        <div class="more" aria-hidden="true">
+          "Scroll for more"<Icon name={icons.chevrons_down}/>
+        </div>
+        <div class="lid"></div>
       </div>
       <Warning/>
       <footer>

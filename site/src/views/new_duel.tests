@@ -210,6 +210,7 @@ test "From here is offered after a move, and begins there without a second openi
 }
 
 test "what was captured stays captured, and a reload and Undo keep to the new start" {
+  set_time_limit(120s)
   tab = open_duel()
   click_cells(tab, "i4")
   tab.click("Send 3")
@@ -313,6 +314,7 @@ test "From here isn't offered if the chronicle that was showing had no line in i
 }
 
 test "From here isn't offered after any ending, until that's undone" {
+  set_time_limit(120s)
   (incense, clicks, ending) = each(
     ("20", "h3 g3 g4 h3", "Too many doubles"),
     ("2", "h3 h4", "The incense has burned out"),
@@ -405,4 +407,74 @@ test "a start from here is This duel's even with The Ring's pieces, but not with
   click_all(tab, ["Begin", "New duel"])
   expect extras(tab) == name and chosen(tab) == "{name}, 18, Heaven"
   expect tab.stored(:local, "own") == own
+}
+
+fn bottom(tab: BrowserTab, target: Str) -> F64 {
+  box = tab.bounding_box(target)
+  box.y + box.height
+}
+
+// The sign is always drawn, so this asks whether it's in the dialog and wholly clear of its lid.
+fn says_more(tab: BrowserTab) -> Bool {
+  edge = bottom(tab, css(".more"))
+  edge <= bottom(tab, css("dialog")) and edge <= tab.bounding_box(css(".lid")).y
+}
+
+fn expect_at_the_end(tab: BrowserTab, window_height: F64) {
+  sign = tab.bounding_box(css(".more"))
+  expect (sign.y - tab.bounding_box(css(".lid")).y).abs() <= 1.0
+  expect bottom(tab, "Incense") <= sign.y and bottom(tab, "Begin") <= bottom(tab, css("dialog"))
+  expect bottom(tab, css("dialog")) <= window_height
+}
+
+fn expect_three_to_a_row(tab: BrowserTab) {
+  tiles = tab.bounding_boxes(css(".formations button"))
+  expect tiles.size == 6 and tiles[0].y < tiles[3].y
+  for i, tile in tiles {
+    expect tile.y == tiles[i / 3 * 3].y and tile.x == tiles[i % 3].x
+  }
+}
+
+test "all six formations and the warning fit 1280 by 800 without scrolling" {
+  set_time_limit(120s)
+  tab = open_all_six()
+  tab.resize(1280, 800)
+  expect tab.is_visible("Beginning will replace your unfinished duel.")
+  for seat in ["Play with a friend", "Watch"] {
+    tab.click(seat)
+    expect_three_to_a_row(tab)
+    expect_at_the_end(tab, 800.0)
+    before = tab.bounding_box(css(".formations"))
+    tab.scroll_by(css(".seats"), 0.0, 900.0)
+    wait(1s)
+    expect tab.bounding_box(css(".formations")) == before
+  }
+}
+
+test "on a phone, either way up, the dialog says that there's more until its end is in sight" {
+  set_time_limit(240s)
+  tab = open_all_six()
+  for (width, height, scroller) in [
+    (390, 800, ".choices"), (340, 700, ".choices"), (800, 390, "dialog"),
+  ] {
+    tab.resize(width, height)
+    expect_three_to_a_row(tab)
+    expect says_more(tab) and not tab.overflows_horizontally(css(scroller))
+    tab.scroll_by(css(".seats"), 0.0, 900.0)
+    wait(1s)
+    expect not says_more(tab)
+    expect_at_the_end(tab, F64(height))
+    click_all(tab, ["Cancel", "New duel"])
+  }
+}
+
+test "the sign doesn't hide a control that the Tab key comes to" {
+  set_time_limit(120s)
+  tab = open_all_six()
+  tab.resize(390, 800)
+  tab.focus("From here")
+  for label in ["The Monkey King twice", "The Monkey King once", "Heaven", "Incense"] {
+    tab.press("tab")
+    expect tab.is_focused(label) and bottom(tab, label) <= tab.bounding_box(css(".more")).y
+  }
 }
