@@ -105,7 +105,12 @@ pub fn Session.start_from_here(self) -> Start? {
   claim never panics
 
   current = @current()
-  if current.turns.is_empty() { none } else { Start.at(current.position) }
+  if current.turns.is_empty() { return none }
+
+  // A move led here, so Heaven is awake.
+  spec last = current.turns[current.turns.size - 1]
+  prove last.before.after(last.move) == current.position
+  Start.at(current.position)
 }
 
 pub fn Session.begin_trial(edit self, trial: Trial) {

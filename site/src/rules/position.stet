@@ -120,6 +120,9 @@ pub fn Position.after(self, move: Move) -> Position? {
 
   claim if result is some(next) { next.is_playable() }
 
+  // Heaven is only asleep until the first move.
+  claim if result is some(next) { not next.is_heaven_asleep }
+
   // So no move tries to make a double of less than one unit.
   claim never panics
 
