@@ -98,6 +98,9 @@ test "moves, Undo, Redo, trials, arranging and reloads in any order agree with a
     expect shown.can_take_back(story.seat) == (story.undone() is not none)
     expect shown.can_redo() == not story.before_undos.is_empty()
     expect session.start == start
+    can_carry_on = story.positions.size > 1 and story.now().ending() is none
+    expect session.start_from_here()?.position()
+      == if can_carry_on { some(story.now()) } else { none }
     expect session.setup()
       == Setup { seat: story.seat, level: if stories.size > 1 { :hard } else { setup.level } }
   }
