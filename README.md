@@ -83,6 +83,7 @@ A proof says nothing of a call that panics or never ends, unless that's ruled ou
 
 - **No duel begins from a start that would be refused,** and every later position follows from its start by the rules. So all that's below holds from every start. A start is refused just when one of the five reasons applies, and the first is given, with its true figure or the first such cell. That takes as given which bodies count as surrounded, and the order of the cells' names.
 - A duel's first position has the start's pieces and incense, and isn't over. Heaven has the first move just when it opens and a guard can march, and is slow to wake just when the Monkey King opens twice.
+- **A duel that's begun From here, with its own odds, has the very position that it came from,** so the same pieces, tally, side to move and allowed moves. The duel or trial on the board gives such a start just when someone has moved in it and it isn't over, and that start is never refused. That the dialog takes it as it opens, and passes it to Begin, is only tested.
 - **Strength on the board plus strength captured is always 12.** There are also always twelve guards, and none is in the garden.
 - **A move delivers just the strength that it sends.** Then every surrounded body is captured, and no other, and what's counted as captured is their strength. Which bodies count as surrounded is only tested.
 - **No double has less than one whole unit.** This is the type of a body's strength, and no move panics by trying to make one.
@@ -107,12 +108,13 @@ The proofs stop at the page. None covers game.stet or the views, so none says th
 - What the rules allow: the board's geometry, how far each move goes, which bodies count as surrounded, the turns and the endings. The claims take these as given, so rules/model.tests writes them a second time, and compares the two on every move that can be written, in over a hundred positions. It does the same for a thousand starts, allowed and refused.
 - Each formation's pieces and odds, what the tools do, and the wording of each refusal.
 - **That arranging saves nothing until Begin,** and that the computer, a hint and the keys wait for it.
+- **That choosing or arranging From here saves nothing,** and that choosing it leaves the duel and its Redo alone. Which formations the dialog offers, and that just one shows as chosen.
 - What My own is, that it's kept, and that it isn't offered if it would be refused.
 - How well the searches play. The judge's figures are worked out by hand, and each commander has to see a win that the one below him misses. The tree search is given wins and traps to find, and is checked by brute force when it's sure.
 - That each trial can be won against any defense, by which first moves, and that following the hints wins it.
 - That every allowed move is on offer, and that each mark is drawn.
 - **A hint never changes a choice that was made after asking for it.** Each way to pick a piece, put it down or choose a strength is tried.
-- When the New duel dialog and the arranging board warn, and that both work by keyboard and fit a phone.
+- When the New duel dialog and the arranging board warn, and that both work by keyboard and fit a phone. That the dialog fits 1280 by 800 with all six formations, and says on a phone when there's more below.
 - That no tag covers a face, a strength or a name, that names are large enough on a phone, and that the chronicle's lines are whole. These are measured in Chromium, in a few positions.
 - That the computer still moves, and a hint still comes, where no worker can be started. A page test can't take the worker away, so it has thinker.stet give no answer without trying one.
 - All else that the page shows and does. That includes a duel of 38 moves that's reloaded after each, undone and redone, a save from an earlier build, two tabs at once, full storage, searches that are overtaken, and that no button appears under a click that was meant for another as a duel ends.
