@@ -79,40 +79,65 @@ Heaven has about 30 moves, and uses alpha-beta, one to four moves deep. It first
 
 ### Proved
 
-A proof says nothing of a call that panics or never ends, unless that's ruled out below, or of running out of memory.
+These hold from every start, within three limits:
 
-- **No duel begins from a start that would be refused,** and every later position follows from its start by the rules. So all that's below holds from every start. A start is refused just when one of the five reasons applies, and the first is given, with its true figure or the first such cell. That takes as given which bodies count as surrounded, and the order of the cells' names.
-- A duel's first position has the start's pieces and incense, and isn't over. Heaven has the first move just when it opens and a guard can march, and is slow to wake just when the Monkey King opens twice.
-- **A duel that's begun From here, with its own odds, has the very position that it came from,** so the same pieces, tally, side to move and allowed moves. The duel or trial on the board gives such a start just when someone has moved in it and it isn't over, and that start is never refused. That the dialog takes it as it opens, and passes it to Begin, is only tested.
-- **Strength on the board plus strength captured is always 12.** There are also always twelve guards, and none is in the garden.
-- **A move delivers just the strength that it sends.** Then every surrounded body is captured, and no other, and what's counted as captured is their strength. Which bodies count as surrounded is only tested.
-- **No double has less than one whole unit.** This is the type of a body's strength, and no move panics by trying to make one.
-- **Doubles that could merge into a win are never taken for harmless.** The check for a win in one move finds one just when there is one. At every level, if any allowed march would leave the Monkey King no such win, the computer chooses one that does. On either side, it takes a win in one move whenever there is one.
+- **The proofs don't cover the page itself,** which is game.stet and the views. So it's only tested that it shows what the rules worked out, and that each button does its job at the right time. That includes asking the computer and playing its answer, dropping a late hint, saving, and replacing a duel only when you ask.
+- **They take the rules of play as given:** the board's shape and its cells' names, how far each move goes, which bodies count as surrounded, when Heaven gets a turn, and what ends a duel. Those are only tested.
+- They say nothing of running out of memory, or of code that panics or never ends, unless that's ruled out below.
+
+#### Strength and moves
+
+- **Strength on the board plus strength captured is always 12.** A duel or trial also always has twelve guards, and none is in the garden.
+- **No double has less than one whole unit,** and no move panics by trying to make one.
+- **A move delivers just the strength that it sends.** Then every surrounded body is captured, and no other, and their strength is added to the count of what's captured.
 - A body sees another along a line just when the cells between them are empty, however many they are.
-- The list of moves has every move that's allowed, and no other. Each move on offer is allowed, and its number is the strength that would stand there before any capture.
-- **The marks on the offers are true.** A move is marked as winning just when it wins. A move with no mark captures nothing, gives the Monkey King no win in one move if it's a march, and if it's his own, lets no march capture a body unless that body had no part in the move and was in danger already. The bodies that are listed as in danger are just those that a march could capture, except before his last move, when none is.
-- Whoever's turn it is has a move until the duel ends. Each of the Monkey King's moves burns incense, and Heaven never moves twice in a row.
-- **The computer answers with an allowed move** in every duel or trial that isn't over, and a duel accepts any allowed move unless it's waiting for an arrangement. Its search ends, and can only panic by running out of stack or by overflowing its count of positions or visits. How long it takes isn't proved.
-- Alpha-beta gives minimax's score at every depth, and of the marches that leave no win in one move, none scores better than the one that's chosen by more than the level's whim, which is how far its commander may misjudge. That takes the judge's scores, and each level's depth and whim, as given.
-- **Undo** goes back to just before the last move that a person made, and keeps every earlier turn. If there's no such move, it changes nothing.
-- **Undo and then Redo gives back exactly the same duel** or trial, with its whole history and all else that could be redone. Redo puts back one move of a person's, and the computer's that followed it. If there's nothing to redo, it changes nothing, and after any move there's nothing to redo.
-- **What's saved brings back the same duel,** with its start, odds, history, side and level and all that can be redone, and reads back from JSON.
-- **No saved text puts a position on the board that the rules couldn't reach,** at once or by Redo. If its start is refused, it gives a new duel in The Ring, with nothing to undo or redo. Otherwise its moves are replayed from that start up to the first that isn't allowed, and so are the ones that it says were undone. Those only count if the first list was all allowed, and leaves a person to move.
-- Playing a trial never changes the duel that's waiting, or what can be redone in it.
-- **While the player arranges, nothing changes the waiting duel or trial,** its players, its start or what can be redone in it. A move, Undo and Redo do nothing then.
+- A duel accepts every move that's allowed, and no other, except while you arrange.
+- Whoever's turn it is has a move until the duel ends. Each of the Monkey King's moves burns one incense, and Heaven never moves twice in a row.
 
-The proofs stop at the page. None covers game.stet or the views, so none says that the computer is asked at the right time, that its move is played on the board that it was meant for, that a late hint is dropped, that only Begin replaces a duel, or when the browser is told to save.
+#### Starts
+
+- **No duel begins from a start that would be refused,** and every later position follows from its start by the rules.
+- A start is refused just when one of the five reasons under Arranging applies. The first of them is given, with the right count or cell.
+- A duel begins with its start's pieces and incense, and isn't already over. Heaven moves first just when the odds say so and a guard can march. That "The Monkey King twice" really gives him a second move is only tested.
+- **A duel that's begun From here, with its own odds, has the very position that it came from:** the same pieces, tally, side to move and allowed moves. There's such a start just when someone has moved in the duel or trial on the board, and it isn't over. That start is never refused.
+
+#### The moves on offer, and their marks
+
+- Each move on offer is allowed. Its number is the strength that would stand there, before any capture.
+- **Each mark on a move is true,** and every move on offer that wins is marked as winning.
+- **A march with no mark** captures nothing, and leaves the Monkey King no win in one move.
+- **A move of the Monkey King's with no mark** loses no body at once. Nor can Heaven answer it with a capture, except of a body that had no part in the move and was in danger already. It can still lose the duel, as by burning the last incense.
+- A body is listed as in danger just when a march could capture it if it were Heaven's turn now. None is listed before the Monkey King's last move.
+
+#### The computer
+
+- **Doubles that could merge into a win are never taken for harmless.** The check for a win in one move finds one just when there is one. At every level, Heaven chooses a march that leaves no such win, if it has any.
+- On either side and at every level, the computer takes a win in one move whenever there is one.
+- **Its search always ends with an allowed move,** if the duel or trial isn't over. It can only panic by running out of stack, or by counting more positions or visits than a number can hold. How long it takes isn't proved.
+- It chooses from a list that has every allowed move, and no other.
+- Heaven's search skips lines to save time, but gets the same scores as if it had tried every line to that depth. Each level may misjudge by a set margin, and no march that leaves no win in one move beats the chosen one by more than that. Whether the scores, depths and margins make for good play is only tested.
+
+#### Undo, Redo and saving
+
+- **Undo goes back to just before the last move that a person made,** and keeps every earlier turn. If there's no such move, it changes nothing.
+- **Redo gives back exactly what Undo took,** so the same duel or trial, with its whole history and all else that could be redone. Each Redo puts back one move of a person's, and the computer's answers to it.
+- After any move there's nothing to redo, and then Redo changes nothing.
+- **A duel that's saved and read back is the same duel,** with its start, odds, history, players and level, and all that can be redone. That doesn't promise that the browser still has it, as another tab can replace it.
+- **No saved text gives a position that the rules couldn't reach from an allowed start,** at once or by Redo. A start that's refused gives a new duel in The Ring, with nothing to undo or redo.
+- Saved moves are replayed up to the first that isn't allowed, and so are those that were saved for Redo. Redo only gets its moves if all the played ones were allowed, and a person is then to move.
+- **Playing a trial never changes the duel that's waiting,** or what can be redone in it.
+- **Until you begin, arranging never changes the duel or trial that's waiting,** its players, its start or what can be redone in it. A move, Undo and Redo do nothing meanwhile.
 
 ### Only tested
 
-- What the rules allow: the board's geometry, how far each move goes, which bodies count as surrounded, the turns and the endings. The claims take these as given, so rules/model.tests writes them a second time, and compares the two on every move that can be written, in over a hundred positions. It does the same for a thousand starts, allowed and refused.
+- The rules of play that the proofs take as given. rules/model.tests writes them a second time, and compares the two on every move that can be written, in over a hundred positions. It does the same for a thousand starts, allowed and refused.
 - Each formation's pieces and odds, what the tools do, and the wording of each refusal.
 - **That arranging saves nothing until Begin,** and that the computer, a hint and the keys wait for it.
-- **That choosing or arranging From here saves nothing,** and that choosing it leaves the duel and its Redo alone. Which formations the dialog offers, and that just one shows as chosen.
+- **That choosing or arranging From here saves nothing,** and that choosing it leaves the duel and its Redo alone. That the dialog takes the position as it opens, which formations it offers, and that just one shows as chosen.
 - What My own is, that it's kept, and that it isn't offered if it would be refused.
 - How well the searches play. The judge's figures are worked out by hand, and each commander has to see a win that the one below him misses. The tree search is given wins and traps to find, and is checked by brute force when it's sure.
 - That each trial can be won against any defense, by which first moves, and that following the hints wins it.
-- That every allowed move is on offer, and that each mark is drawn.
+- That every allowed move is on offer, that an offer sends the strength that you chose, and that each mark is drawn.
 - **A hint never changes a choice that was made after asking for it.** Each way to pick a piece, put it down or choose a strength is tried.
 - When the New duel dialog and the arranging board warn, and that both work by keyboard and fit a phone. That the dialog fits 1280 by 800 with all six formations, and says on a phone when there's more below.
 - That no tag covers a face, a strength or a name, that names are large enough on a phone, and that the chronicle's lines are whole. These are measured in Chromium, in a few positions.
