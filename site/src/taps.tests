@@ -1,0 +1,87 @@
+// A tap is aimed at what's on the screen, so these tests tap spots of the screen, and not buttons.
+import test_tabs { BrowserTab, becomes_true, css, open_blank_tab, wait }
+import ./reading { banner, bodies, click_all, click_cells, figures, moves_made }
+
+with test_tabs
+
+data Spot { x: F64, y: F64 }
+
+fn open_touch_screen(width: Int, height: Int) -> BrowserTab {
+  tab = open_blank_tab()
+  tab.add_touch_screen()
+  tab.resize(width, height)
+  tab.visit("/")
+  tab
+}
+
+fn middle_of(tab: BrowserTab, target: Str) -> Spot {
+  box = tab.bounding_box(target)
+  Spot { x: box.x + box.width / 2.0, y: box.y + box.height / 2.0 }
+}
+
+fn scrolled(tab: BrowserTab) -> F64 { -tab.bounding_box(css("html")).y }
+
+fn scroll(tab: BrowserTab, down: F64) {
+  tab.point_at(css("html"), 2.0, scrolled(tab) + 2.0)
+  tab.scroll_by(css("html"), 0.0, down)
+}
+
+fn tap(tab: BrowserTab, spot: Spot) {
+  tab.finger_down(css("html"), spot.x, spot.y + scrolled(tab))
+  tab.finger_up()
+}
+
+const far = 5000.0
+
+// Gives the spot that was tapped.
+fn merge_to_win_at_the_end_of_the_page(tab: BrowserTab) -> Spot {
+  click_all(tab, ["New duel", "Play with a friend", "Begin"])
+  click_cells(tab, "h3 f5 g4 h4 h3")
+  scroll(tab, far)
+  middle = middle_of(tab, "Merge into f5 (12)")
+  spot = Spot { ..middle, y: middle.y - 10.0 }
+  tap(tab, spot)
+  spot
+}
+
+test "a second tap on a winning Merge leaves the duel won" {
+  set_time_limit(120s)
+  (width, height) = each((390, 800), (360, 740), (412, 780))
+  tab = open_touch_screen(width, height)
+  spot = merge_to_win_at_the_end_of_the_page(tab)
+  wait(600ms)
+  tap(tab, spot)
+  for _ in 0..2 {
+    expect banner(tab).starts_with("The Monkey King wins")
+    expect bodies(tab) == "f5=12" and moves_made(tab) == 4 and tab.is_disabled("Redo")
+    tab.reload()
+  }
+}
+
+test "Play again takes one tap, two seconds after a win" {
+  set_time_limit(120s)
+  (width, height) = each((390, 800), (360, 740), (412, 780))
+  tab = open_touch_screen(width, height)
+  _ = merge_to_win_at_the_end_of_the_page(tab)
+  wait(2s)
+  tap(tab, middle_of(tab, "Play again"))
+  expect bodies(tab) == "i3=12" and moves_made(tab) == 0
+}
+
+test "a tap on Undo's lower edge just after the computer has won still undoes" {
+  set_time_limit(120s)
+  tab = open_touch_screen(360, 800)
+  click_all(tab, ["New duel", "Play with a friend", "Begin"])
+  click_cells(tab, "h3 f5")
+  click_all(tab, ["New duel", "From here", "Command Heaven", "Easy", "Begin"])
+  click_cells(tab, "g4 h4")
+  scroll(tab, -far)
+  undo = tab.bounding_box("Undo")
+  expect moves_made(tab) == 1 and becomes_true(2s, () => moves_made(tab) == 2)
+  wait(200ms)
+  tap(tab, Spot { x: undo.x + undo.width / 2.0, y: undo.y + undo.height - 5.0 })
+  tab.reload()
+  expect moves_made(tab) == 0 and tab.is_enabled("Redo")
+  tab.click("Redo")
+  expect moves_made(tab) == 2 and banner(tab).starts_with("The Monkey King wins")
+}
