@@ -85,3 +85,45 @@ test "a tap on Undo's lower edge just after the computer has won still undoes" {
   tab.click("Redo")
   expect moves_made(tab) == 2 and banner(tab).starts_with("The Monkey King wins")
 }
+
+fn story(tab: BrowserTab) -> List<Text> { tab.texts(css(".chronicle li")) }
+
+// Heaven answers at random, so this begins again until he captures nothing.
+fn step_four_times(tab: BrowserTab) {
+  while moves_made(tab) < 7 or bodies(tab) != "h2=12" {
+    click_all(tab, ["New duel", "Begin"])
+    for cell in ["h3", "h2", "h1", "h2"] {
+      click_cells(tab, cell)
+      wait(1s)
+    }
+  }
+}
+
+test "taps on one spot undo every move and then do nothing, and so do taps for Redo" {
+  set_time_limit(120s)
+  (width, height) = each((390, 800), (360, 740), (412, 915))
+  tab = open_touch_screen(width, height)
+  step_four_times(tab)
+  played = story(tab)
+  scroll(tab, tab.bounding_box("Undo").y)
+  undo = middle_of(tab, "Undo")
+  for _ in 0..2 {
+    tap(tab, undo)
+    wait(800ms)
+  }
+
+  expect (bodies(tab), figures(tab)[2], moves_made(tab)) == ("h2=12", "18 moves left", 3)
+  for _ in 0..3 {
+    tap(tab, undo)
+    wait(800ms)
+  }
+
+  expect bodies(tab) == "i3=12" and moves_made(tab) == 0
+  redo = middle_of(tab, "Redo")
+  for _ in 0..5 {
+    tap(tab, redo)
+    wait(800ms)
+  }
+
+  expect story(tab) == played and played.size == 7
+}
