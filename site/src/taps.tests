@@ -1,6 +1,9 @@
 // A tap is aimed at what's on the screen, so these tests tap spots of the screen, and not buttons.
-import test_tabs { BrowserTab, becomes_true, css, open_blank_tab, wait }
+import random
+import test_tabs { BoundingBox, BrowserTab, becomes_true, css, open_blank_tab, wait }
 import ./reading { banner, bodies, click_all, click_cells, figures, moves_made }
+import ./rules/hex { at }
+import ./views/lessons { open_trial }
 
 with test_tabs
 
@@ -126,4 +129,95 @@ test "taps on one spot undo every move and then do nothing, and so do taps for R
   }
 
   expect story(tab) == played and played.size == 7
+}
+
+// Each begins a duel or trial, and plays it to an ending and back.
+type Scene = merged | captured | burned_out | watched | trial_won | trial_lost | trials_done
+
+// Gives the steps that are left to take.
+fn set_up(tab: BrowserTab, scene: Scene) -> Text {
+  match scene {
+    :merged => {
+      click_all(tab, ["New duel", "Play with a friend", "Begin"])
+      "h3 f5 g4 h4 h wait f5 h3 send most merge u u u u r r r r"
+    }
+    :captured => {
+      click_all(tab, ["New duel", "Be the Monkey King", "Begin"])
+      "h3 g3 wait u u r r"
+    }
+    :burned_out | :watched => {
+      click_all(tab, ["New duel", if scene == :watched { "Watch" } else { "Play with a friend" }])
+      tab.type("Incense", "2")
+      tab.click("Begin")
+      if scene == :watched { "wait pause pause wait" } else { "h3 h2 u r" }
+    }
+    :trial_won => {
+      open_trial(tab, "A Shake of the Body")
+      "e5 merge u r"
+    }
+    :trial_lost => {
+      open_trial(tab, "Bar the Gate")
+      "g4 h4 wait u r"
+    }
+    :trials_done => {
+      open_trial(tab, "The Queen Mother's Feast")
+      "h wait hinted wait wait h wait hinted wait wait h wait hinted wait wait u r"
+    }
+  }
+}
+
+// A click would scroll to its target first, so these are keys and events.
+fn take_step(tab: BrowserTab, step: Str) {
+  match step {
+    "u" | "r" | "h" => tab.press(step)
+    "wait" => wait(1s)
+    "send" => tab.fire_event("Send 2", "click")
+    "most" => tab.fire_event("Most", "click")
+    "merge" => tab.fire_event(css(".unions .primary"), "click")
+    "pause" => tab.fire_event(css(".sidebar button"), "click")
+    "hinted" => {
+      place = tab.attribute(css(".hint"), "transform") else panic("the hint is on a cell")
+      tab.fire_event(css(".cell[transform='{place}']"), "click")
+    }
+    else => tab.fire_event(css("#cell-{at(step)}"), "click")
+  }
+}
+
+fn boxes(tab: BrowserTab, selector: Str) -> List<BoundingBox> {
+  if tab.is_visible(css(selector)) { tab.bounding_boxes(css(selector)) } else { [] }
+}
+
+const onward = ".sidebar > .row .primary"
+const fixtures = ".stage, button:not(.orders *, {onward})"
+
+// Pause and Resume differ in width, so this leaves that out.
+fn places_of_fixtures(tab: BrowserTab) -> List<(F64, F64, F64)> {
+  boxes(tab, fixtures).map(box => (box.x, box.y, box.height))
+}
+
+test "play never moves the board or a button, and what leads on from an ending has its own place" {
+  set_time_limit(600s)
+  (width, height) = each(
+    (320, 568),
+    (340, 700),
+    (360, 800),
+    (390, 800),
+    (412, 915),
+    (740, 360),
+    (1000, 560),
+    (1280, 800),
+  )
+  tab = open_touch_screen(width, height)
+  var rng = random.new(width)
+  for scene in Scene.all {
+    for step in set_up(tab, scene).words() {
+      scroll(tab, if rng.chance(0.6) { far } else { -F64(rng.below(height)) })
+      (places, others) = (places_of_fixtures(tab), boxes(tab, "{fixtures}, .orders button"))
+      take_step(tab, step)
+      expect (scene, step, places_of_fixtures(tab)) == (scene, step, places)
+      for button in boxes(tab, onward) { expect not others.any(box => box.overlaps(button)) }
+    }
+
+    expect tab.count(css(onward)) == 1
+  }
 }
