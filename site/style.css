@@ -16,6 +16,9 @@
   --faint: #aab7d8;
 }
 
+/* The browser mustn't shift the page either, to follow text that has moved or to fit a scrollbar. */
+html { overflow-anchor: none; overflow-y: scroll }
+
 body {
   min-height: 100dvh;
   color: var(--paper);
@@ -35,7 +38,7 @@ body {
 
   display: grid;
   grid-template: auto 1fr / minmax(0, 1fr);
-  min-height: 100dvh;
+  min-height: max(100dvh, var(--held));
   max-width: 86rem;
   margin-inline: auto;
   padding: 0.9rem 1.5rem;

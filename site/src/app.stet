@@ -3,6 +3,7 @@ import widgets/shortcuts { Command }
 import widgets/tooltips
 import ./game
 import ./music
+import ./scrolling
 import ./thinker { AnyBrowser, Device }
 import ./views/arranging { Arranging }
 import ./views/banner { Banner }
@@ -43,7 +44,7 @@ fn press(event: KeyEvent) {
 }
 
 view Page() {
-  <div class="page dark" on.keydown={press(event)}>
+  <div class="page dark" style.--held="{scrolling.held_height}px" on.keydown={press(event)}>
     <Masthead/>
     <main>
       if game.draft is some(draft) { <Arranging draft={draft}/> } else { <Playing/> }

@@ -195,6 +195,12 @@ fn places_of_fixtures(tab: BrowserTab) -> List<(F64, F64, F64)> {
   boxes(tab, fixtures).map(box => (box.x, box.y, box.height))
 }
 
+// The banner can't grow, so its words have to fit.
+fn expect_whole_banner(tab: BrowserTab) {
+  [frame, news] = boxes(tab, ".banner, .banner p") else panic("the banner has one paragraph")
+  expect news.y + news.height <= frame.y + frame.height - 4.0
+}
+
 test "play never moves the board or a button, and what leads on from an ending has its own place" {
   set_time_limit(600s)
   (width, height) = each(
@@ -216,8 +222,22 @@ test "play never moves the board or a button, and what leads on from an ending h
       take_step(tab, step)
       expect (scene, step, places_of_fixtures(tab)) == (scene, step, places)
       for button in boxes(tab, onward) { expect not others.any(box => box.overlaps(button)) }
+      expect_whole_banner(tab)
     }
 
-    expect tab.count(css(onward)) == 1
+    expect tab.count(css(onward)) == 1 and not tab.overflows_horizontally(css("html"))
   }
+}
+
+test "the room that Undo leaves at the end of the page is given back as it's scrolled up" {
+  set_time_limit(120s)
+  tab = open_touch_screen(390, 800)
+  scroll(tab, far)
+  end = scrolled(tab)
+  step_four_times(tab)
+  scroll(tab, far)
+  for _ in 0..4 { tab.press("u") }
+  expect scrolled(tab) > end + 100.0
+  for down in [-far, far, far] { scroll(tab, down) }
+  expect scrolled(tab) == end
 }

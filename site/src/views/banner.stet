@@ -12,7 +12,7 @@ pub view Banner() {
 pub view Notice(side: Side, title: Str, children: view()) {
   <div class="banner {side.name}" role="status">
     <Portrait side={side}/>
-    <div><h2>{title}</h2><p>children()</p></div>
+    <div class="words"><h2>{title}</h2><p>children()</p></div>
   </div>
 }
 

@@ -35,7 +35,6 @@ pub view Controls() {
         if game.is_paused { "Resume" } else { "Pause" }
       </button>
     }
-    // This comes last, so that it can't appear under a click that was meant for another button.
     if game.ending is not none { <Onward/> }
   </div>
 }
