@@ -3,6 +3,7 @@ import random
 import test_tabs { BoundingBox, BrowserTab, becomes_true, css, open_blank_tab, wait }
 import ./reading { banner, bodies, click_all, click_cells, figures, moves_made }
 import ./rules/hex { at }
+import ./views/arranging { arrange }
 import ./views/lessons { open_trial }
 
 with test_tabs
@@ -129,6 +130,51 @@ test "taps on one spot undo every move and then do nothing, and so do taps for R
   }
 
   expect story(tab) == played and played.size == 7
+}
+
+test "a second tap on Back to the duel leaves the duel as it was" {
+  set_time_limit(120s)
+  tab = open_touch_screen(1024, 768)
+  click_cells(tab, "h3")
+  open_trial(tab, "Fiery Eyes")
+  back = tab.bounding_box("Back to the duel")
+  for _ in 0..2 {
+    tap(tab, Spot { x: back.x + 20.0, y: back.y + back.height - 3.0 })
+    wait(600ms)
+  }
+
+  expect bodies(tab) == "h3=12" and tab.count(css(".lesson")) == 0
+}
+
+test "a second tap on Cancel or Begin makes no move, and the board takes a tap there later" {
+  set_time_limit(120s)
+  tab = open_touch_screen(390, 660)
+  (label, cell) = each(("Cancel", "i2"), ("Begin", "i4"))
+  scroll(tab, -far)
+  spot = middle_of(tab, css("#cell-{at(cell)}"))
+  arrange(tab)
+  scroll(tab, far)
+  tap(tab, spot)
+  expect tab.count(css("button", text: label)) == 0
+  wait(1400ms)
+  tap(tab, spot)
+  expect moves_made(tab) == 0
+  wait(200ms)
+  tap(tab, spot)
+  expect bodies(tab) == "{cell}=12"
+}
+
+test "a tap for a strength doesn't land on a Merge that a hint has just brought" {
+  set_time_limit(120s)
+  tab = open_touch_screen(390, 800)
+  open_trial(tab, "Fiery Eyes")
+  click_cells(tab, "e9")
+  scroll(tab, far)
+  six = tab.bounding_box("Send 6")
+  tab.press("h")
+  wait(1s)
+  tap(tab, Spot { x: six.x + six.width / 2.0, y: six.y + six.height - 5.0 })
+  expect moves_made(tab) == 0 and tab.attribute("Send 6", "aria-pressed") == "true"
 }
 
 // Each begins a duel or trial, and plays it to an ending and back.
