@@ -241,13 +241,19 @@ fn places_of_fixtures(tab: BrowserTab) -> List<(F64, F64, F64)> {
   boxes(tab, fixtures).map(box => (box.x, box.y, box.height))
 }
 
+// Measured from Undo, so that they can be compared however the page is scrolled.
+fn boxes_in_orders(tab: BrowserTab, selector: Str) -> List<BoundingBox> {
+  top = tab.bounding_box(css(".sidebar > .row")).y
+  boxes(tab, selector).map(box => BoundingBox { ..box, y: box.y - top })
+}
+
 // The banner can't grow, so its words have to fit.
 fn expect_whole_banner(tab: BrowserTab) {
   [frame, news] = boxes(tab, ".banner, .banner p") else panic("the banner has one paragraph")
   expect news.y + news.height <= frame.y + frame.height - 4.0
 }
 
-test "play never moves the board or a button, and what leads on from an ending has its own place" {
+test "play never moves the board or a button, and Merge and Play again have their own places" {
   set_time_limit(600s)
   (width, height) = each(
     (320, 568),
@@ -260,7 +266,7 @@ test "play never moves the board or a button, and what leads on from an ending h
     (1280, 800),
   )
   tab = open_touch_screen(width, height)
-  var rng = random.new(width)
+  var rng = random.new(width), strengths = List<BoundingBox>(), unions = List<BoundingBox>()
   for scene in Scene.all {
     for step in set_up(tab, scene).words() {
       scroll(tab, if rng.chance(0.6) { far } else { -F64(rng.below(height)) })
@@ -269,10 +275,15 @@ test "play never moves the board or a button, and what leads on from an ending h
       expect (scene, step, places_of_fixtures(tab)) == (scene, step, places)
       for button in boxes(tab, onward) { expect not others.any(box => box.overlaps(button)) }
       expect_whole_banner(tab)
+      strengths.extend(boxes_in_orders(tab, ".portions button"))
+      unions.extend(boxes_in_orders(tab, ".unions button"))
     }
 
     expect tab.count(css(onward)) == 1 and not tab.overflows_horizontally(css("html"))
   }
+
+  expect not unions.is_empty() and not strengths.is_empty()
+  expect not unions.any(union => strengths.any(strength => strength.overlaps(union)))
 }
 
 test "the room that Undo leaves at the end of the page is given back as it's scrolled up" {
@@ -286,4 +297,33 @@ test "the room that Undo leaves at the end of the page is given back as it's scr
   expect scrolled(tab) > end + 100.0
   for down in [-far, far, far] { scroll(tab, down) }
   expect scrolled(tab) == end
+}
+
+test "a button that changes what's on the page leaves nothing to press where it was" {
+  set_time_limit(600s)
+  (width, height) = each((320, 568), (390, 660), (740, 360), (1024, 768))
+  tab = open_touch_screen(width, height)
+  for label in ["Cancel", "Begin", "Back to the duel", "Try again", "Next trial", "Play again"] {
+    click_all(tab, ["New duel", "Play with a friend", "Begin"])
+    click_cells(tab, "h3 f5 g4 h4 h3")
+    match label {
+      "Cancel" | "Begin" => arrange(tab)
+      "Play again" => tab.click("Merge into f5 (12)")
+      else => {
+        scene = if label == "Try again" { Scene.trial_lost } else { Scene.trial_won }
+        for step in set_up(tab, scene).words() { take_step(tab, step) }
+      }
+    }
+
+    scroll(tab, tab.bounding_box(label).y + 70.0 - F64(height))
+    box = tab.bounding_box(label)
+    tap(tab, middle_of(tab, label))
+    shown = tab.screen()
+    for x in [box.x + 3.0, box.x + box.width - 3.0] {
+      for y in [box.y + 3.0, box.y + box.height - 3.0] { tap(tab, Spot { x, y }) }
+    }
+
+    expect (label, tab.screen()) == (label, shown)
+    wait(2s)
+  }
 }
