@@ -13,6 +13,7 @@ import ./views/lessons { Lesson, TrialList }
 import ./views/new_duel { NewDuel }
 import ./views/orders { Orders }
 import ./views/rulebook { Rulebook }
+import ./views/shield { Shield }
 import ./views/stage { Stage }
 import ./views/tally { Tally }
 import ./views/thoughts { Thoughts }
@@ -54,6 +55,7 @@ view Page() {
     if @sheet == :rules {
       <Rulebook on.close={@sheet = none}><shortcuts.Sheet commands={commands}/></Rulebook>
     }
+    <Shield/>
     <tooltips.Tooltips popup_class="tip"/>
   </div>
 }

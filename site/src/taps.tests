@@ -159,7 +159,7 @@ test "a second tap on Cancel or Begin makes no move, and the board takes a tap t
   wait(1400ms)
   tap(tab, spot)
   expect moves_made(tab) == 0
-  wait(200ms)
+  wait(600ms)
   tap(tab, spot)
   expect bodies(tab) == "{cell}=12"
 }
@@ -319,6 +319,9 @@ test "a button that changes what's on the page leaves nothing to press where it 
     box = tab.bounding_box(label)
     tap(tab, middle_of(tab, label))
     shown = tab.screen()
+
+    // Stet itself drops a quicker tap, as a double press.
+    wait(600ms)
     for x in [box.x + 3.0, box.x + box.width - 3.0] {
       for y in [box.y + 3.0, box.y + box.height - 3.0] { tap(tab, Spot { x, y }) }
     }

@@ -13,6 +13,7 @@ import ./names { Names }
 import ./new_duel { Warning }
 import ./odds { OddsFields }
 import ./pieces { Pieces }
+import ./shield
 import ./stage { Terrace }
 
 pub view Arranging(draft: Draft) {
@@ -21,8 +22,12 @@ pub view Arranging(draft: Draft) {
   live pieces = draft.arrangement.pieces
   live refusal = start.refusal(@pieces)
 
-  // The button that was pressed is about to go, so the focus returns to where all this began.
-  fn leave() { Window.focus("new-duel") }
+  // The button that was pressed is about to go, so the focus returns to where all this began. That
+  // scrolls a phone to the top.
+  fn leave(tap: PointerEvent) {
+    shield.cover(tap)
+    Window.focus("new-duel")
+  }
 
   <Terrace>
     if @refusal is some(:surrounded(cell)) {
@@ -55,7 +60,7 @@ pub view Arranging(draft: Draft) {
       <button
         on.click={
           game.stop_arranging()
-          leave()
+          leave(event)
         }
       >
         "Cancel"
@@ -65,7 +70,7 @@ pub view Arranging(draft: Draft) {
         disabled={@refusal is not none}
         on.click={
           game.begin_arranged()
-          leave()
+          leave(event)
         }
       >
         "Begin"
