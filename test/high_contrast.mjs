@@ -15,9 +15,17 @@ const distinct = 3
 
 // Each screen is reached from the one before, by pressing these buttons.
 const screens = [
-  ["New duel", "Command Heaven", "Hard", "The Pincer", "The Monkey King once"],
-  ["Be the Monkey King"],
+  [],
+  ["Send 3"],
+  ["Learn by trials"],
+  ["Fiery Eyes"],
+  ["New duel"],
+  ["Command Heaven", "Hard", "The Pincer", "The Monkey King once"],
+  ["Watch", "The Watchtowers"],
+  ["Play with a friend"],
   ["Arrange"],
+  ["Erase", "Heaven"],
+  ["Body of 7", "Clear"],
 ]
 
 // This runs in the page.
@@ -40,7 +48,7 @@ async function measure(png) {
   const texts = document.createTreeWalker(root, NodeFilter.SHOW_TEXT)
   while (texts.nextNode()) {
     const text = texts.currentNode, holder = text.parentElement
-    if (!text.data.trim() || !holder.closest("button[aria-pressed]")) continue
+    if (!text.data.trim() || holder.closest("svg, [aria-hidden]")) continue
 
     const range = new Range()
     range.selectNode(text)
@@ -54,7 +62,7 @@ async function measure(png) {
 
     const [paper] = [...counts].reduce((one, other) => other[1] > one[1] ? other : one)
     const state = holder.closest("button")?.ariaPressed
-    if (!holder.closest("svg")) labels.push({ text: text.data, state, paper, shades: [...counts.keys()] })
+    labels.push({ text: text.data, state, paper, shades: [...counts.keys()] })
   }
 
   return labels
