@@ -72,3 +72,18 @@ main {
   .banner { order: -2 }
   .stage { order: -1; margin-inline: -0.7rem }
 }
+
+/* A high contrast theme has its own colors for what's chosen and what's disabled. They overrule
+   every view's, since half of each pair can't be read with half of the other. */
+@media (forced-colors: active) {
+  button[aria-pressed="true"] {
+    border-color: CanvasText !important;
+    outline-color: CanvasText !important;
+    color: HighlightText !important;
+    background: Highlight !important;
+  }
+
+  button[aria-pressed="true"]:disabled { color: Canvas !important; background: GrayText !important }
+  button small { color: inherit !important }
+  button:disabled { border-color: GrayText; color: GrayText; opacity: 1 }
+}
