@@ -1,4 +1,4 @@
-import test_tabs { BrowserTab, css, open_tab, wait }
+import test_tabs { BrowserTab, becomes_true, css, open_tab, wait }
 import ../reading { banner, bodies, click_cells, moves_made, open_duel }
 
 with test_tabs
@@ -112,4 +112,34 @@ test "a trial has its own Redo, and leaves the waiting duel's alone" {
   expect bodies(tab) == "h3=12"
   tab.click("Redo")
   expect bodies(tab) == "f5=3 h3=9" and tab.is_disabled("Redo")
+}
+
+test "a paused duel is still paused after a trial, which isn't" {
+  tab = open_duel(seat: "Watch")
+  expect becomes_true(5s, () => moves_made(tab) == 2)
+  tab.click("Pause")
+  story = tab.texts(css(".chronicle li"))
+  open_trial(tab, "Pluck a Hair")
+  always(
+    () => not tab.is_visible("Paused"),
+    () => {
+      click_cells(tab, "h2 f4")
+      wait(2s)
+      expect bodies(tab) == "e5=5 f4=3 h2=4" and moves_made(tab) == 2
+      if each(false, true) {
+        for label in ["Undo", "Redo"] { tab.click(label) }
+      }
+    },
+  )
+
+  tab.click("Back to the duel")
+  wait(5s)
+  expect tab.is_visible("Paused") and tab.texts(css(".chronicle li")) == story
+  match each("Resume", "a reload", "a new duel") {
+    "Resume" => tab.click("Resume")
+    "a reload" => tab.reload()
+    else => for label in ["New duel", "Begin"] { tab.click(label) }
+  }
+
+  expect not tab.is_visible("Paused") and becomes_true(5s, () => moves_made(tab) == 3)
 }
