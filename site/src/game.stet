@@ -42,7 +42,7 @@ pub live looming = threats.looming_win(@now)
 pub live is_persons_turn = @ending is none and plays(@setup.seat, @now.turn)
 pub live can_take_back = @current.can_take_back(@setup.seat)
 pub live can_redo = @current.can_redo()
-pub var is_paused = false
+pub live is_paused = @session.is_paused()
 
 // This is none unless the board got as it is by a move, so that nothing else is animated.
 pub var just_played: Turn? = none
@@ -169,7 +169,7 @@ pub fn redo() {
   start_afresh()
 }
 
-pub fn toggle_pause() { @is_paused = not @is_paused }
+pub fn toggle_pause() { @session.toggle_pause() }
 
 fn save() {
   if @trial is none { @saved_duel.set(@session.to_saved()) }
@@ -179,7 +179,6 @@ fn start_afresh() {
   find_hint.stop()
   @just_played = none
   @last_verdict = none
-  @is_paused = false
   pick(none)
 }
 

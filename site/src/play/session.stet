@@ -17,6 +17,7 @@ pub type Session {
   pub readonly chosen: Setup,
   pub readonly start: Start,
   pub readonly full_duel: Duel,
+  pub readonly is_duel_paused: Bool = false,
   pub readonly attempt: Attempt? = none,
   pub readonly draft: Draft? = none,
 }
@@ -28,7 +29,10 @@ pub type Session {
   // Nothing that's done in a trial touches the duel that's waiting.
   claim every method {
     if old @attempt is not none or @attempt is not none {
-      @chosen == old @chosen and @start == old @start and @full_duel == old @full_duel
+      @chosen == old @chosen
+        and @start == old @start
+        and @full_duel == old @full_duel
+        and @is_duel_paused == old @is_duel_paused
     }
   }
   // Nothing that's done while arranging touches the duel, the trial or what can be redone in them.
@@ -37,6 +41,7 @@ pub type Session {
       @chosen == old @chosen
         and @start == old @start
         and @full_duel == old @full_duel
+        and @is_duel_paused == old @is_duel_paused
         and @attempt == old @attempt
     }
   }
@@ -63,6 +68,7 @@ spec fn Session.is_fresh(self, chosen: Setup, start: Start) -> Bool {
     and @start == start
     and @attempt is none
     and @draft is none
+    and not @is_duel_paused
     and @full_duel.turns.is_empty()
     and not @full_duel.can_redo()
 }
@@ -82,6 +88,13 @@ fn seat_in(trial: Trial) -> Seat {
 pub fn Session.trial_won(self) -> Trial? {
   Attempt { trial, duel } = try @attempt
   if duel.position.ending()?.winner() == trial.start().turn { trial } else { none }
+}
+
+// Whether what's on the board is paused.
+pub fn Session.is_paused(self) -> Bool { @is_duel_paused }
+
+pub fn Session.toggle_pause(edit self) {
+  if @attempt is none and @draft is none { @is_duel_paused = not @is_duel_paused }
 }
 
 // Whether a new duel would replace one that isn't over, and that a person has moves in.
@@ -116,6 +129,7 @@ pub fn Session.start_from_here(self) -> Start? {
 pub fn Session.begin_trial(edit self, trial: Trial) {
   if @draft is not none { return }
   proof trials.starts_playable(trial)
+  @is_duel_paused = false
   @attempt = Attempt { trial, duel: Duel(trial.start()) }
 }
 
