@@ -90,8 +90,8 @@ pub fn Session.trial_won(self) -> Trial? {
   if duel.position.ending()?.winner() == trial.start().turn { trial } else { none }
 }
 
-// Whether what's on the board is paused.
-pub fn Session.is_paused(self) -> Bool { @is_duel_paused }
+// Whether what's on the board is paused, which a trial never is.
+pub fn Session.is_paused(self) -> Bool { @is_duel_paused and @attempt is none }
 
 pub fn Session.toggle_pause(edit self) {
   if @attempt is none and @draft is none { @is_duel_paused = not @is_duel_paused }
@@ -129,7 +129,6 @@ pub fn Session.start_from_here(self) -> Start? {
 pub fn Session.begin_trial(edit self, trial: Trial) {
   if @draft is not none { return }
   proof trials.starts_playable(trial)
-  @is_duel_paused = false
   @attempt = Attempt { trial, duel: Duel(trial.start()) }
 }
 

@@ -21,13 +21,14 @@ fn Story.undone(self) -> Story? {
 
 // Tries anything at all, while a duel is being arranged.
 fn meddle(edit session: Session, edit rng: random.Rng) {
-  match rng.below(7) {
+  match rng.below(8) {
     0 => session.take_back()
     1 => session.redo()
     2 => session.begin_trial(:eyes)
     3 => session.leave_trial()
     4 => session.rearrange(:clear)
     5 => session.rearrange(:put(rng.below(61), :guard))
+    6 => session.toggle_pause()
     else => {
       move = rng.choice(choices.all(session.current().position)) else return
       expect not session.play(move)
