@@ -1,11 +1,13 @@
+import json
 import random
-import test_tabs { BrowserTab, becomes_true, css, open_tab, wait }
+import test_tabs { BrowserTab, becomes_true, css, open_blank_tab, open_tab, wait }
 import ./play/duel { Duel }
 import ./reading {
   banner, bodies, cells_with, click_cells, expect_board, guards, markers, moves_made, open_duel,
 }
 import ./rules/choices
-import ./rules/position { opening }
+import ./rules/position { move_of, opening }
+import ./rules/start { ring_with }
 import ./thinker { Device }
 import ./views/lessons { open_trial }
 
@@ -393,4 +395,43 @@ test "the computer's answer is saved in a duel from before there were formations
   wait(2s)
   tab.reload()
   expect moves_made(tab) == 3
+}
+
+fn open_saved(saved: Saved) -> BrowserTab {
+  tab = open_blank_tab()
+  tab.store(:local, "duel", json.encode(saved))
+  tab.visit("/")
+  tab
+}
+
+fn with_a_bad_move() -> Saved {
+  moves = [move_of(:leap, "i3", "h3"), move_of(:leap, "h3", "a3")]
+  Saved { setup: Setup { seat: :neither }, moves }
+}
+
+fn with_eleven_guards() -> Saved {
+  Saved { ..with_a_bad_move(), start: Start { formation: :arranged(ring_with("c3=.")) } }
+}
+
+test "the computer's moves are kept after a damaged save" {
+  (saved, count, left) = each((with_a_bad_move(), 1, "h3=12"), (with_eleven_guards(), 0, "i3=12"))
+  tab = open_saved(saved)
+  expect (moves_made(tab), bodies(tab)) == (count, left)
+  expect guards(tab) == "c3 c4 c5 d3 d6 e3 e7 f3 f6 g3 g4 g5"
+  expect becomes_true(10s, () => moves_made(tab) == 3)
+  tab.click("Pause")
+  story = tab.texts(css(".chronicle li"))
+  tab.reload()
+  expect tab.texts(css(".chronicle li")) == story
+}
+
+test "after a damaged save, the computer's moves still don't replace another tab's duel" {
+  first = open_saved(with_a_bad_move())
+  first.click("Pause")
+  click_cells(open_duel(), "h4")
+  first.click("Resume")
+  expect becomes_true(10s, () => moves_made(first) == 3)
+  third = open_tab("/")
+  expect bodies(third) == "h4=12" and moves_made(third) == 1
+  expect third.is_visible("The Monkey King to move")
 }
