@@ -435,3 +435,59 @@ test "after a damaged save, the computer's moves still don't replace another tab
   expect bodies(third) == "h4=12" and moves_made(third) == 1
   expect third.is_visible("The Monkey King to move")
 }
+
+// Some random moves that leave the computer to move, and perhaps some damage.
+fn haphazard_save(seat: duel.Seat, damage: Str, edit rng: random.Rng) -> Saved {
+  var played = Session(Setup { seat })
+  least = rng.below(4)
+  while played.current().turns.size < least or plays(seat, played.current().position.turn) {
+    move = rng.choice(choices.all(played.current().position)) else panic("the duel isn't over")
+    expect played.play(move)
+  }
+
+  var saved = played.to_saved()
+  if damage.contains("move") { saved.moves.push(move_of(:leap, "a1", "i5")) }
+  if damage.contains("redo") { saved.undone = choices.all(played.current().position)[..1] }
+  if damage.contains("start") { saved.start = with_eleven_guards().start }
+  saved
+}
+
+test "whatever was saved, a reload keeps the computer's moves, unless another tab has saved since" {
+  set_time_limit(240s)
+  var rng = random.new(1)
+  seat = each(duel.Seat.monkey, duel.Seat.heaven, duel.Seat.neither)
+  for damage in ["", "move", "redo", "move and redo", "start"] {
+    // The Monkey King opens the duel that a refused start gives.
+    opening_moves = if seat == :monkey and damage == "start" { "h3 f5" } else { "" }
+    for is_replaced in [false, true] {
+      saved = haphazard_save(seat, damage, edit rng)
+      tab = open_saved(saved)
+      click_cells(tab, opening_moves)
+      made = moves_made(tab)
+
+      // The other tab's duel is as like this one as it can be, and still be told apart.
+      others = json.encode(if damage.is_empty() { Saved {} } else { saved.restore().to_saved() })
+      if is_replaced { tab.store(:local, "duel", others) }
+      expect becomes_true(5s, () => moves_made(tab) > made)
+      if is_replaced {
+        expect tab.stored(:local, "duel") == others
+      } else {
+        story = tab.texts(css(".chronicle li"))
+        tab.reload()
+        expect (damage, tab.texts(css(".chronicle li"))) == (damage, story)
+      }
+
+      tab.close()
+    }
+  }
+}
+
+test "after a damaged save, the computer's moves that found no room are saved with its next" {
+  tab = open_saved(with_a_bad_move())
+  tab.set_storage_full(true)
+  expect becomes_true(10s, () => moves_made(tab) == 3)
+  tab.set_storage_full(false)
+  expect becomes_true(10s, () => moves_made(tab) == 4)
+  tab.reload()
+  expect moves_made(tab) == 4
+}
