@@ -23,6 +23,10 @@ live saved_passes = storage.slot("passed", List<Trial>())
 
 // Each tab plays its own duel, and the one that a person changed last comes back after a reload.
 var session = @saved_duel.value.restore()
+
+// What this tab read, with any damage, or last tried to save. Any other save is another tab's.
+var last_save = @saved_duel.value
+
 pub live own_start = @saved_own.value?.start()
 pub live passed = @saved_passes.value
 
@@ -100,14 +104,14 @@ pub fn play(move: Move) {
 // Nobody may be looking at this tab, so the computer's move is only saved over the duel that it
 // continues, and never over one that another tab has saved since.
 fn play_computers_move(move: Move) {
-  before = @session.to_saved()
   if not @session.play(move) {
     panic("the computer's move is for the board that's on the page")
   }
 
-  after = @session.to_saved()
   if @trial is none {
+    (before, after) = (@last_save, @session.to_saved())
     @saved_duel.change(it => if it == before { it = after })
+    @last_save = after
   }
 
   finish_move()
@@ -172,7 +176,9 @@ pub fn redo() {
 pub fn toggle_pause() { @session.toggle_pause() }
 
 fn save() {
-  if @trial is none { @saved_duel.set(@session.to_saved()) }
+  if @trial is not none { return }
+  @last_save = @session.to_saved()
+  @saved_duel.set(@last_save)
 }
 
 fn start_afresh() {
