@@ -299,20 +299,26 @@ test "the room that Undo leaves at the end of the page is given back as it's scr
   expect scrolled(tab) == end
 }
 
+fn play_through(tab: BrowserTab, scene: Scene) {
+  for step in set_up(tab, scene).words() { take_step(tab, step) }
+}
+
 test "a button that changes what's on the page leaves nothing to press where it was" {
   set_time_limit(600s)
   (width, height) = each((320, 568), (390, 660), (740, 360), (1024, 768))
   tab = open_touch_screen(width, height)
-  for label in ["Cancel", "Begin", "Back to the duel", "Try again", "Next trial", "Play again"] {
+  for label in [
+    "Cancel", "Begin", "Play again", "Back to the duel", "Try again", "Next trial",
+    "On to the duel",
+  ] {
     click_all(tab, ["New duel", "Play with a friend", "Begin"])
     click_cells(tab, "h3 f5 g4 h4 h3")
     match label {
       "Cancel" | "Begin" => arrange(tab)
       "Play again" => tab.click("Merge into f5 (12)")
-      else => {
-        scene = if label == "Try again" { Scene.trial_lost } else { Scene.trial_won }
-        for step in set_up(tab, scene).words() { take_step(tab, step) }
-      }
+      "Try again" => play_through(tab, :trial_lost)
+      "On to the duel" => play_through(tab, :trials_done)
+      else => play_through(tab, :trial_won)
     }
 
     scroll(tab, tab.bounding_box(label).y + 70.0 - F64(height))
