@@ -3,7 +3,7 @@
 A duel from *Journey to the West*, as a web page. Twelve guards ring the peach garden. The Monkey King splits into doubles to get past them, and has to pull himself together again before he's surrounded. Play either side against the computer at three levels, play with a friend, or watch. Start from one of three formations, from the position on the board or from an arrangement of your own, and give odds. Eight short trials teach the rules.
 
     stet run --watch    # serves it at http://127.0.0.1:8080
-    stet test           # needs Node 22.15 or later, and Chromium
+    stet test --scripts # needs Node 22.15 or later, and Chromium
     stet prove
     stet release        # writes the site to site/dist
 
@@ -63,17 +63,40 @@ Meanwhile the duel or trial waits, and nothing is saved. The computer makes no m
 - Any move that a person makes on the board forgets what could be redone, even if it's the same move, and so does starting afresh. Picking a piece or asking for a hint doesn't.
 - A trial has its own Redo, and leaves the waiting duel's alone.
 
+### Pause
+
+A watched duel stays paused until Resume, through any trials and arranging. A trial itself is never paused. A new duel or a reload plays on.
+
+### Nothing moves under a finger
+
+A tap that's meant for one button never begins a new duel or makes a move because the page shifted under it.
+
+- **While a duel or trial is played, undone or redone, the board, Undo, Redo, Hint and Pause stay where they are on the screen.** So the banner has one height, and words that don't fit would scroll inside it. A page that's scrolled down keeps any room that Undo or an ending leaves at its end, until it's scrolled back.
+- Play again, and the buttons that follow a trial, have the end of Undo's row to themselves. They take one tap, as soon as they appear. Merge and Gather have their own place too, below the strengths.
+- Cancel and Begin on the arranging board go back to the top of the page. For a second and a half, a tap where that button was does nothing.
+- A double click is still two clicks. A dialog that closes isn't a shift, so a later tap goes to whatever it was covering.
+
+### High contrast
+
+In a high contrast theme, light or dark, whatever is chosen is filled with the theme's highlight color. That goes for New duel's options, the arranging tools and the strength to send. A disabled button has the theme's color for that, and isn't faded.
+
 ### What the browser keeps
 
 - It keeps one duel, with its start, its odds and what can be redone in it. It also keeps My own, and the trials that you've passed. A reload drops a trial in progress.
 - A duel that was saved before there were formations opens in The Ring, and one from before there was a Redo opens with nothing to redo.
 - A saved duel whose start would be refused gives a new duel in The Ring, with none of its moves. It keeps its players and level, unless the text can't be read at all, as with an incense of 0 or 21. Such a My own isn't offered.
+- With one tab open and room to save, a reload keeps every move of the duel. That includes the computer's moves after a save that was damaged.
 - If this tab's duel isn't over, and has something to undo or redo, the New duel dialog and the arranging board say that beginning will replace it, during a trial too. It takes no extra click.
-- If two tabs play duels, the one that a person changed last is kept, with the computer's answers. A move, an Undo and a Redo each count as a change.
+- If two tabs play duels, the one that a person changed last is kept, with the computer's answers. A move, an Undo and a Redo each count as a change. The computer's move never replaces a duel that another tab has saved since.
 
 ## The two searches
 
 Heaven has about 30 moves, and uses alpha-beta, one to four moves deep. It first throws out each march that would let the doubles win next turn, and never stops looking at a position where they threaten to. The Monkey King has many more moves, and uses a Monte Carlo tree search whose leaves are judged, not played out. Both run in a worker, and the page tells what each one saw.
+
+The wait has two known limits:
+
+- **A march at Hard can be slow.** A move at Hard takes about half a second on one machine, but a march takes longer where many look alike. It took 4 to 5 seconds when Heaven opened The Ring or The Watchtowers, and 9 on a busy machine in the slowest arrangement that has been found.
+- **If the request for the worker's script stalls, the computer goes on "thinking"** for as long as it does, with no word of why. If the request fails outright, the page thinks without a worker.
 
 ## The rules that it keeps
 
@@ -125,8 +148,8 @@ These hold from every start, within three limits:
 - **A duel that's saved and read back is the same duel,** with its start, odds, history, players and level, and all that can be redone. That doesn't promise that the browser still has it, as another tab can replace it.
 - **No saved text gives a position that the rules couldn't reach from an allowed start,** at once or by Redo. A start that's refused gives a new duel in The Ring, with nothing to undo or redo.
 - Saved moves are replayed up to the first that isn't allowed, and so are those that were saved for Redo. Redo only gets its moves if all the played ones were allowed, and a person is then to move.
-- **Playing a trial never changes the duel that's waiting,** or what can be redone in it.
-- **Until you begin, arranging never changes the duel or trial that's waiting,** its players, its start or what can be redone in it. A move, Undo and Redo do nothing meanwhile.
+- **Playing a trial never changes the duel that's waiting,** what can be redone in it, or whether it's paused. That the computer waits while it's paused, and plays in the trial, is only tested.
+- **Until you begin, arranging never changes the duel or trial that's waiting,** its players, its start, what can be redone in it or whether it's paused. A move, Undo and Redo do nothing meanwhile.
 
 ### Only tested
 
@@ -141,10 +164,13 @@ These hold from every start, within three limits:
 - **A hint never changes a choice that was made after asking for it.** Each way to pick a piece, put it down or choose a strength is tried.
 - When the New duel dialog and the arranging board warn, and that both work by keyboard and fit a phone. That the dialog fits 1280 by 800 with all six formations, and says on a phone when there's more below.
 - That no tag covers a face, a strength or a name, that names are large enough on a phone, and that the chronicle's lines are whole. These are measured in Chromium, in a few positions.
+- **That nothing moves under a finger.** taps.tests plays seven duels and trials to their endings and back, on emulated touch screens in eight sizes from 320 to 1280 wide, scrolled at random. It measures the board and the buttons at each step, and that the banner's words fit. In four sizes, it taps again where each button was that leaves a trial, an ending or the arranging. No real phone has been tried.
+- **That labels can be read in high contrast.** test/high_contrast.mjs opens the built site in Chromium's emulation of the light and the dark theme, and measures the pixels of eleven screens: the duel, the trials, New duel and the arranging board, with several choices in each. Every label outside the drawings needs a contrast of 4.5, and whatever is chosen has to differ by 3 from what isn't. Pictures of them were looked at too. A real system's themes haven't been tried.
+- **That the computer's moves are kept after a damaged save,** for each side that it plays and for bad moves, a bad Redo and a refused start, and that they never replace another tab's.
 - That the computer still moves, and a hint still comes, where no worker can be started. A page test can't take the worker away, so it has thinker.stet give no answer without trying one.
-- All else that the page shows and does. That includes a duel of 38 moves that's reloaded after each, undone and redone, a save from an earlier build, two tabs at once, full storage, searches that are overtaken, and that no button appears under a click that was meant for another as a duel ends.
+- All else that the page shows and does. That includes a duel of 38 moves that's reloaded after each, undone and redone, a save from an earlier build, two tabs at once, full storage, and searches that are overtaken.
 
-Nothing tests how the music sounds, or how faint a name is. That thinker.stet gives no answer when a real browser has no workers, or refuses their script, has only been tried by hand. So has the time that thinking takes: about half a second for a move at Hard, on one machine. A march at Hard can take longer where many look alike, and took 4 to 5 seconds when Heaven opened The Ring or The Watchtowers.
+Nothing tests how the music sounds, or how faint a name is. That thinker.stet gives no answer when a real browser has no workers, or refuses their script, has only been tried by hand. So has the time that thinking takes.
 
 ### Checked as it runs
 
@@ -159,6 +185,7 @@ Saved text is checked as it's read. If it isn't a saved duel, as when it names a
 | rules/proofs/, search/proofs/, play/proofs/ | The lemmas behind their claims |
 | play/ | A duel's history, the moves on offer, the trials, an arrangement and the wording |
 | game.stet | The state of the duel that's on the page |
+| scrolling.stet | How far the page is held open, so that it doesn't jump |
 | thinker.stet | The call of a worker, behind a port that tests can answer |
 | views/ | The drawings and the controls, each with its styles |
 
