@@ -165,6 +165,26 @@ test "Redo can't conjure strength from a saved duel that's been tampered with" {
   expect bodies(tab) == left and tab.is_disabled("Redo")
 }
 
+fn passed_trials(tab: BrowserTab) -> List<Text> {
+  tab.click("Learn by trials")
+  numerals = tab.texts(css("button:has(.passed) .numeral"))
+  tab.click("Close")
+  numerals
+}
+
+test "a damaged list of passed trials marks none, leaves the duel alone, and is begun anew" {
+  tab = open_duel()
+  click_cells(tab, "h3")
+  tab.store(:local, "passed", `["eyes","no_such_trial"]`)
+  tab.reload()
+  expect bodies(tab) == "h3=12" and passed_trials(tab) == []
+  open_trial(tab, "A Shake of the Body")
+  click_cells(tab, "e5")
+  tab.click("Gather all in sight (8)")
+  tab.reload()
+  expect passed_trials(tab) == ["2"] and bodies(tab) == "h3=12"
+}
+
 test "the Monkey King searches as hard as his level says" {
   (level, name, futures) = each(("Easy", "Stone Monkey", 12), ("Fair", "Sun Wukong", 200))
   tab = open_tab("/")

@@ -4,7 +4,9 @@ import test_tabs { BrowserTab, css, open_blank_tab }
 import ../play/offers
 import ../play/session { Session, Setup }
 import ../rules/choices
-import ../reading { click_cells, markers, open_crowded_garden, open_duel }
+import ../reading {
+  bodies, click_all, click_cells, moves_made, markers, open_crowded_garden, open_duel,
+}
 
 with test_tabs
 
@@ -30,6 +32,38 @@ test "a march that would let the doubles win carries the caution badge, and a sa
   expect markers(tab) == "h4" and markers(tab, selector: ".caution") == "h4"
   click_cells(tab, "c4")
   expect markers(tab) == "b3 b4" and markers(tab, selector: ".caution") == ""
+}
+
+fn tip_on(tab: BrowserTab, cell: Str) -> Text? {
+  tab.attribute(css("#cell-{hex.at(cell)}"), "data-tip")
+}
+
+test "a move's tip says what would come of it" {
+  tab = open_duel()
+  click_cells(tab, "h3 f5 g4")
+  expect tip_on(tab, "h4") == "A guard marches from g4 to h4. The Monkey King could then win."
+  click_cells(tab, "h4 h3")
+  expect tip_on(tab, "g4") == "9 steps from h3 to g4. That loses a body at once."
+  expect tab.attribute("Merge into f5 (12)", "data-tip")
+    == "9 at h3 merges into f5, making 12. That wins."
+
+  click_all(tab, ["New duel", "Play with a friend", "Begin"])
+  click_cells(tab, "i1 i3 h4 g3")
+  expect tip_on(tab, "h2") == "A guard marches from g3 to h2. That captures."
+}
+
+test "the arrow keys stop at the edge and move no piece, and each cell is named for a screen reader" {
+  tab = open_duel()
+  tab.focus("Monkey of 12 at i3")
+  tab.press("down")
+  expect tab.is_focused("Monkey of 12 at i3")
+  for _ in 0..3 { tab.press("left") }
+  expect tab.is_focused("12 at i3 splits off 3 to i1.")
+  for _ in 0..4 { tab.press("up") }
+  expect tab.is_focused("Guard at e3")
+  tab.press("right")
+  expect tab.is_focused("e4, in the garden")
+  expect moves_made(tab) == 0 and bodies(tab) == "i3=12"
 }
 
 test "a merge that Heaven could punish is marked on a phone too" {

@@ -1,6 +1,6 @@
 import test_tabs { BrowserTab, becomes_true, css, open_tab, wait }
 import ../reading {
-  banner, bodies, cells_with, click_cells, guards, markers, moves_made, open_duel,
+  banner, bodies, cells_with, click_all, click_cells, guards, markers, moves_made, open_duel,
 }
 
 with test_tabs
@@ -210,6 +210,19 @@ test "a duel that's watched can be paused, and the next one isn't" {
 
   wait(1s)
   expect moves_made(tab) == 1
+}
+
+test "a watched duel can't be paused once it's over, and Play again plays it again" {
+  tab = open_tab("/")
+  click_all(tab, ["New duel", "Watch", "The Ring"])
+  tab.type("Incense", "1")
+  tab.click("Begin")
+  wait(5s)
+  expect moves_made(tab) == 1 and tab.is_visible("Heaven wins") and tab.is_disabled("Pause")
+  tab.click("Play again")
+  expect moves_made(tab) == 0 and incense(tab) == "1 move left" and tab.is_enabled("Pause")
+  wait(5s)
+  expect moves_made(tab) == 1 and tab.is_visible("Heaven wins")
 }
 
 test "a hint that's overtaken by Undo never shows" {
