@@ -1,11 +1,12 @@
 import test_tabs { css, open_tab }
-import ./reading { bodies, cells_with, click_cells, guards, markers, open_duel }
+import ./acting { click_cells, open_duel }
+import ./reading { bodies, cells_with, figures, guards, markers, ring_guards, story }
 
 with test_tabs
 
 test "the page opens with the Monkey King below twelve guards, ready to move" {
   tab = open_tab("/")
-  expect guards(tab) == "c3 c4 c5 d3 d6 e3 e7 f3 f6 g3 g4 g5"
+  expect guards(tab) == ring_guards
   expect bodies(tab) == "i3=12"
   expect markers(tab) == "h3=12 h4=12 i1=3 i2=12 i4=12 i5=3"
   expect markers(tab, selector: ".part") == "i1=3 i5=3"
@@ -56,17 +57,17 @@ test "the board can be played from the keyboard" {
 
 test "the tally and the chronicle follow a duel with a capture in it" {
   tab = open_duel()
-  expect tab.texts(css(".figure")) == ["0 of 8", "12 free, 0 captured", "20 moves left"]
+  expect figures(tab) == ["0 of 8", "12 free, 0 captured", "20 moves left"]
   expect tab.is_visible("Nobody has moved yet.")
 
   click_cells(tab, "i1 i3 h4 g3 h2")
   tab.click("Send 2")
   click_cells(tab, "f4 c3 b2 h4 e4")
   expect bodies(tab) == "e4=1 f4=2 h4=6"
-  expect tab.texts(css(".figure")) == ["2 of 8", "9 free, 3 captured", "16 moves left"]
+  expect figures(tab) == ["2 of 8", "9 free, 3 captured", "16 moves left"]
   expect (tab.count(css(".ripe")), tab.count(css(".hair")), tab.count(css(".lost"))) == (2, 12, 3)
   expect tab.attribute(css(".stick"), "d") == "M20 14h240"
-  expect tab.texts(css(".chronicle li")) == [
+  expect story(tab) == [
     "7 at h4 splits off 1 to e4.",
     "A guard marches from c3 to b2.",
     "9 at h4 splits off 2 to f4.",

@@ -1,15 +1,16 @@
 import json
 import random
-import test_tabs { BrowserTab, becomes_true, css, open_blank_tab, open_tab, wait }
+import test_tabs { BrowserTab, becomes_true, css, open_tab, wait }
+import ./acting { click_all, click_cells, open_duel, open_saved, open_trial }
 import ./play/duel { Duel }
 import ./reading {
-  banner, bodies, cells_with, click_cells, expect_board, guards, markers, moves_made, open_duel,
+  banner, bodies, cells_with, expect_board, figures, guards, markers, moves_made, passed_trials,
+  ring_guards, story,
 }
 import ./rules/choices
 import ./rules/position { move_of, opening }
 import ./rules/start { ring_with }
 import ./thinker { Device }
-import ./views/lessons { open_trial }
 
 with test_tabs
 
@@ -60,7 +61,7 @@ test "the computer opens for the Monkey King when a person commands Heaven" {
 test "a new duel that's begun while the computer thinks gets no stale move" {
   tab = open_duel(seat: "Watch")
   wait(each(300ms, 705ms))
-  for label in ["New duel", "Be the Monkey King", "Begin"] { tab.click(label) }
+  click_all(tab, ["New duel", "Be the Monkey King", "Begin"])
   wait(5s)
   expect moves_made(tab) == 0
 }
@@ -68,7 +69,7 @@ test "a new duel that's begun while the computer thinks gets no stale move" {
 test "a level only counts once the duel is begun" {
   (button, commander) = each(("Cancel", "Mighty Spirit"), ("Begin", "Erlang Shen"))
   tab = open_tab("/")
-  for label in ["New duel", "Hard", button] { tab.click(label) }
+  click_all(tab, ["New duel", "Hard", button])
   click_cells(tab, "h3 f5")
   expect tab.is_visible("{commander} is thinking…")
 }
@@ -130,7 +131,7 @@ test "a reload keeps the duel, its players and what was undone" {
   tab.reload()
   wait(2s)
   expect bodies(tab) == "f5=3 h3=9" and moves_made(tab) == 2 and tab.is_visible("Heaven to move")
-  for label in ["New duel", "Begin"] { tab.click(label) }
+  click_all(tab, ["New duel", "Begin"])
   tab.reload()
   expect moves_made(tab) == 0
 }
@@ -165,13 +166,6 @@ test "Redo can't conjure strength from a saved duel that's been tampered with" {
   expect bodies(tab) == left and tab.is_disabled("Redo")
 }
 
-fn passed_trials(tab: BrowserTab) -> List<Text> {
-  tab.click("Learn by trials")
-  numerals = tab.texts(css("button:has(.passed) .numeral"))
-  tab.click("Close")
-  numerals
-}
-
 test "a damaged list of passed trials marks none, leaves the duel alone, and is begun anew" {
   tab = open_duel()
   click_cells(tab, "h3")
@@ -188,7 +182,7 @@ test "a damaged list of passed trials marks none, leaves the duel alone, and is 
 test "the Monkey King searches as hard as his level says" {
   (level, name, futures) = each(("Easy", "Stone Monkey", 12), ("Fair", "Sun Wukong", 200))
   tab = open_tab("/")
-  for label in ["New duel", "Command Heaven", level, "Begin"] { tab.click(label) }
+  click_all(tab, ["New duel", "Command Heaven", level, "Begin"])
   wait(1s)
   expect tab.is_visible("What {name} saw")
   expect tab.has_text(css(".thoughts"), "He daydreamed {futures} futures to choose among 54 moves.")
@@ -222,7 +216,7 @@ fn expect_shown(tab: BrowserTab, expected: Position, count: Int) {
   board = expected.board
   expect_board(tab, board)
   expect moves_made(tab) == count
-  expect tab.texts(css(".figure"))[1] == "{12 - board.captured} free, {board.captured} captured"
+  expect figures(tab)[1] == "{12 - board.captured} free, {board.captured} captured"
 }
 
 test "the longest duel survives a reload after each move, and can be undone and redone" {
@@ -258,7 +252,7 @@ test "the longest duel survives a reload after each move, and can be undone and 
 
 test "a reload keeps the level and the side, and Undo can't reach the computer's opening" {
   tab = open_tab("/")
-  for label in ["New duel", "Command Heaven", "Fair", "Begin"] { tab.click(label) }
+  click_all(tab, ["New duel", "Command Heaven", "Fair", "Begin"])
   tab.reload()
   expect tab.is_visible("Sun Wukong is thinking…")
   wait(5s)
@@ -276,8 +270,7 @@ test "two tabs play their own duels, and the one that changed last is kept" {
   expect bodies(open_tab("/")) == "f5=3 h3=9"
 
   // A trial isn't a change to the duel, so it mustn't save this tab's older one.
-  second.click("Learn by trials")
-  second.click(css(".title", text: "Pluck a Hair"))
+  open_trial(second, "Pluck a Hair")
   click_cells(second, "h2 f4")
   second.click("Undo")
   second.click("Back to the duel")
@@ -314,7 +307,7 @@ test "the duel goes on when the browser has no room to save it, and is saved onc
 test "a level that's changed while the computer thinks gets no move from the old one" {
   tab = open_duel(seat: "Command Heaven")
   wait(705ms)
-  for label in ["New duel", "Fair", "Begin"] { tab.click(label) }
+  click_all(tab, ["New duel", "Fair", "Begin"])
   wait(500ms)
   expect moves_made(tab) == 0
   wait(500ms)
@@ -353,9 +346,9 @@ test "whatever the computer plays in another tab, the duel that a person changed
   wait(2s)
   expect moves_made(other) > made
 
-  story = tab.texts(css(".chronicle li"))
+  told = story(tab)
   tab.reload()
-  expect tab.texts(css(".chronicle li")) == story and tab.is_visible("Your move")
+  expect story(tab) == told and tab.is_visible("Your move")
 }
 
 test "the computer's answer is saved, even if the move that it answers couldn't be" {
@@ -387,8 +380,7 @@ test "what an earlier build saved still brings back its duel and its passed tria
   expect moves_made(tab) == 12 and tab.is_visible("Your move") and tab.is_disabled("Redo")
   click_cells(tab, "b2 c3")
   expect tab.is_visible("Sun Wukong is thinking…")
-  tab.click("Learn by trials")
-  expect tab.texts(css("button:has(.passed) .numeral")) == ["1", "8"]
+  expect passed_trials(tab) == ["1", "8"]
 }
 
 test "a duel that was saved before there were formations opens in The Ring, with its Redo" {
@@ -399,7 +391,7 @@ test "a duel that was saved before there were formations opens in The Ring, with
     `{"setup":{"seat":"both","level":"easy"},"moves":[{"kind":"leap","from":58,"to":52}],"undone":[{"kind":{"split":3},"from":52,"to":39}]}`,
   )
   tab.reload()
-  expect bodies(tab) == "h3=12" and guards(tab) == "c3 c4 c5 d3 d6 e3 e7 f3 f6 g3 g4 g5"
+  expect bodies(tab) == "h3=12" and guards(tab) == ring_guards
   tab.click("Redo")
   expect bodies(tab) == "f5=3 h3=9" and tab.is_visible("18 moves left")
 }
@@ -417,13 +409,6 @@ test "the computer's answer is saved in a duel from before there were formations
   expect moves_made(tab) == 3
 }
 
-fn open_saved(saved: Saved) -> BrowserTab {
-  tab = open_blank_tab()
-  tab.store(:local, "duel", json.encode(saved))
-  tab.visit("/")
-  tab
-}
-
 fn with_a_bad_move() -> Saved {
   moves = [move_of(:leap, "i3", "h3"), move_of(:leap, "h3", "a3")]
   Saved { setup: Setup { seat: :neither }, moves }
@@ -437,12 +422,12 @@ test "the computer's moves are kept after a damaged save" {
   (saved, count, left) = each((with_a_bad_move(), 1, "h3=12"), (with_eleven_guards(), 0, "i3=12"))
   tab = open_saved(saved)
   expect (moves_made(tab), bodies(tab)) == (count, left)
-  expect guards(tab) == "c3 c4 c5 d3 d6 e3 e7 f3 f6 g3 g4 g5"
+  expect guards(tab) == ring_guards
   expect becomes_true(10s, () => moves_made(tab) == 3)
   tab.click("Pause")
-  story = tab.texts(css(".chronicle li"))
+  told = story(tab)
   tab.reload()
-  expect tab.texts(css(".chronicle li")) == story
+  expect story(tab) == told
 }
 
 test "after a damaged save, the computer's moves still don't replace another tab's duel" {
@@ -492,9 +477,9 @@ test "whatever was saved, a reload keeps the computer's moves, unless another ta
       if is_replaced {
         expect tab.stored(:local, "duel") == others
       } else {
-        story = tab.texts(css(".chronicle li"))
+        told = story(tab)
         tab.reload()
-        expect (damage, tab.texts(css(".chronicle li"))) == (damage, story)
+        expect (damage, story(tab)) == (damage, told)
       }
 
       tab.close()

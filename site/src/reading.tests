@@ -1,32 +1,44 @@
-// Helpers for page tests, which act on the board and read it back as a person would see it.
-import test_tabs { BrowserTab, css, open_tab }
+// Helpers for page tests, which read the page back as a person would see it. Those that act on it
+// are in acting.tests.
+import test_tabs { BrowserTab, css }
 import ./rules/board { Board }
-import ./rules/hex { at }
+import ./rules/hex
 
-pub fn open_duel(seat: Str = "Play with a friend") -> BrowserTab {
-  tab = open_tab("/")
-  for label in ["New duel", seat, "Begin"] { tab.click(label) }
-  tab
-}
-
-pub fn click_all(tab: BrowserTab, labels: [Str]) {
-  for label in labels { tab.click(label) }
-}
+// What `guards` gives for The Ring and The Pincer.
+pub const ring_guards = "c3 c4 c5 d3 d6 e3 e7 f3 f6 g3 g4 g5"
 
 pub fn banner(tab: BrowserTab) -> Text { tab.texts(css(".banner h2, .banner p")).join(": ") }
 pub fn figures(tab: BrowserTab) -> List<Text> { tab.texts(css(".figure")) }
 pub fn moves_made(tab: BrowserTab) -> Int { tab.count(css(".chronicle li")) }
 
-// Clicks each of the named cells in turn.
-pub fn click_cells(tab: BrowserTab, names: Str) {
-  for name in names.words() { tab.click(css("#cell-{at(name)}")) }
+// The chronicle's lines, newest first.
+pub fn story(tab: BrowserTab) -> List<Text> { tab.texts(css(".chronicle li")) }
+
+// The formation that's chosen, if the dialog is open, and the odds.
+pub fn chosen(tab: BrowserTab) -> Text {
+  formations = css(".formations [aria-pressed='true']")
+  expect tab.count(formations) <= 1
+  formation = if tab.count(formations) == 0 {
+    none
+  } else {
+    tab.attribute(formations, "aria-label")
+  }
+
+  opener = tab.texts(css(".openers [aria-pressed='true']")).join(" and ")
+  "{formation else "No formation"}, {tab.value("Incense")}, {opener}"
 }
 
-// Doubles of 3 stand at e5, f4, f5 and h4, and the one at e5 is picked. It can gather 9 and win.
-pub fn open_crowded_garden() -> BrowserTab {
-  tab = open_duel()
-  click_cells(tab, "h3 f5 c3 b2 h3 h4 b2 c3 h4 f4 c3 b2 f4 e5 b2 c3 h4 f4 c3 b2 e5")
-  tab
+// The numbers of the trials that are marked as passed. This opens their list to see.
+pub fn passed_trials(tab: BrowserTab) -> List<Text> {
+  tab.click("Learn by trials")
+  numerals = tab.texts(css("button:has(.passed) .numeral"))
+  tab.click("Close")
+  numerals
+}
+
+pub fn bottom(tab: BrowserTab, target: Str) -> F64 {
+  box = tab.bounding_box(target)
+  box.y + box.height
 }
 
 // The rows are 62 apart, and each is centered, with its cells 72 apart.

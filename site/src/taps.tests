@@ -1,22 +1,13 @@
 // A tap is aimed at what's on the screen, so these tests tap spots of the screen, and not buttons.
 import random
-import test_tabs { BoundingBox, BrowserTab, becomes_true, css, open_blank_tab, wait }
-import ./reading { banner, bodies, click_all, click_cells, figures, moves_made }
+import test_tabs { BoundingBox, BrowserTab, becomes_true, css, wait }
+import ./acting { arrange, click_all, click_cells, open_touch_screen, open_trial }
+import ./reading { banner, bodies, figures, moves_made, story }
 import ./rules/hex { at }
-import ./views/arranging { arrange }
-import ./views/lessons { open_trial }
 
 with test_tabs
 
 data Spot { x: F64, y: F64 }
-
-fn open_touch_screen(width: Int, height: Int) -> BrowserTab {
-  tab = open_blank_tab()
-  tab.add_touch_screen()
-  tab.resize(width, height)
-  tab.visit("/")
-  tab
-}
 
 fn middle_of(tab: BrowserTab, target: Str) -> Spot {
   box = tab.bounding_box(target)
@@ -89,8 +80,6 @@ test "a tap on Undo's lower edge just after the computer has won still undoes" {
   tab.click("Redo")
   expect moves_made(tab) == 2 and banner(tab).starts_with("The Monkey King wins")
 }
-
-fn story(tab: BrowserTab) -> List<Text> { tab.texts(css(".chronicle li")) }
 
 // Heaven answers at random, so this begins again until he captures nothing.
 fn step_four_times(tab: BrowserTab) {

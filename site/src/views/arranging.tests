@@ -1,27 +1,13 @@
 import json
 import test_tabs { BrowserTab, css, open_tab, role, wait }
+import ../acting { arrange, click_all, click_cells, open_duel, open_trial, put }
 import ../reading {
-  banner, bodies, cells_with, click_all, click_cells, figures, guards, moves_made, open_duel,
+  banner, bodies, cells_with, chosen, figures, guards, moves_made, ring_guards, story,
 }
 import ../rules/hex
 import ../rules/start { ring_with }
-import ./lessons { open_trial }
-import ./new_duel { chosen }
 
 with test_tabs
-
-// Makes these choices in the New duel dialog, and goes on to arrange.
-pub fn arrange(tab: BrowserTab, choices: [Str] = []) {
-  tab.click("New duel")
-  click_all(tab, choices)
-  tab.click("Arrange")
-}
-
-// Applies a tool to each of the named cells. A number is the tool for a body.
-pub fn put(tab: BrowserTab, tool: Str, cells: Str) {
-  tab.click(if tool.to_int() is none { tool } else { "Body of {tool}" })
-  click_cells(tab, cells)
-}
 
 fn expect_refusal(tab: BrowserTab, sentence: Str) {
   expect tab.texts(css(".banner p")) == [sentence] and tab.is_disabled("Begin")
@@ -91,8 +77,7 @@ test "at each level, Heaven opens with the only marches that stop an arranged me
   click_all(tab, ["Heaven", "Begin"])
   expect banner(tab) == "{commander} is thinking…: The Monkey King threatens to win at e4!"
   wait(5s)
-  expect tab.texts(css(".chronicle li"))
-    is ["A guard marches from d6 to e7." | "A guard marches from f6 to e7."]
+  expect story(tab) is ["A guard marches from d6 to e7." | "A guard marches from f6 to e7."]
   expect tab.is_visible("Your move") and tab.is_disabled("Undo")
 }
 
@@ -265,7 +250,7 @@ test "the dialog and the arranging fit a phone, and the board holds still under 
   }
 }
 
-// The ticket's fourth case: a duel that starts with 4 captured, and that Heaven can win at once.
+// Arranges a duel that starts with 4 captured, and that Heaven can win at once.
 fn begin_short_handed(tab: BrowserTab) {
   arrange(tab, choices: ["Play with a friend", "The Ring"])
   put(tab, "7", "i3")
@@ -357,7 +342,7 @@ test "a saved start that would be refused opens The Ring, and isn't offered as M
   for (was, altered) in alterations {
     for (key, text) in kept { tab.store(:local, key, text.replace(was, altered)) }
     tab.reload()
-    expect (bodies(tab), guards(tab)) == ("i3=12", "c3 c4 c5 d3 d6 e3 e7 f3 f6 g3 g4 g5")
+    expect (bodies(tab), guards(tab)) == ("i3=12", ring_guards)
     expect figures(tab)[2] == "20 moves left" and banner(tab).contains("slow to wake")
     expect tab.is_disabled("Undo") and tab.is_disabled("Redo") and offered(tab) == ""
   }

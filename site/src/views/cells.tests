@@ -1,12 +1,12 @@
-import json
 import random
-import test_tabs { BrowserTab, css, open_blank_tab }
+import test_tabs { BrowserTab, css }
+import ../acting {
+  click_all, click_cells, open_crowded_garden, open_duel, open_saved, open_touch_screen,
+}
 import ../play/offers
 import ../play/session { Session, Setup }
+import ../reading { bodies, markers, moves_made }
 import ../rules/choices
-import ../reading {
-  bodies, click_all, click_cells, moves_made, markers, open_crowded_garden, open_duel,
-}
 
 with test_tabs
 
@@ -67,9 +67,8 @@ test "the arrow keys stop at the edge and move no piece, and each cell is named 
 }
 
 test "a merge that Heaven could punish is marked on a phone too" {
-  tab = open_blank_tab()
-  tab.add_touch_screen()
-  tab.visit("/")
+  set_time_limit(120s)
+  tab = open_touch_screen(each(1280, 390), 800)
   click_cells(tab, "i5 i3")
   expect tab.is_visible("Merge into i5 (12)")
   expect tab.is_visible(css(".unions .caution"))
@@ -95,9 +94,7 @@ fn with_risky_union(seed: Int) -> Session {
 test "each dangerous move has a mark on the cell or the button that makes it, and no other has" {
   session = with_risky_union(each(0..5))
   now = session.current().position
-  tab = open_duel()
-  tab.store(:local, "duel", json.encode(session.to_saved()))
-  tab.reload()
+  tab = open_saved(session.to_saved())
   for from in now.board.bodies() {
     click_cells(tab, hex.name(from))
     for offer in offers.for_piece(now, from, none) {
@@ -136,10 +133,8 @@ test "no tag covers anything, whatever the size of the body that it's on" {
 
 test "the winning tag, which a touch screen keeps, covers nothing there either" {
   set_time_limit(120s)
-  tab = open_blank_tab()
-  tab.add_touch_screen()
-  tab.visit("/")
-  for label in ["New duel", "Play with a friend", "Begin"] { tab.click(label) }
+  tab = open_touch_screen(1280, 800)
+  click_all(tab, ["New duel", "Play with a friend", "Begin"])
   click_cells(tab, "h3 f5 g4 h4 h3")
   expect_tags_cover_nothing(tab)
 }

@@ -1,14 +1,10 @@
 import test_tabs { BrowserTab, css, open_tab, wait }
-import ../reading { click_cells, open_crowded_garden, open_duel }
+import ../acting { click_cells, open_crowded_garden, open_duel }
+import ../reading { bottom, figures }
 
 with test_tabs
 
 const line_height = 22.0
-
-fn bottom(tab: BrowserTab, selector: Str) -> F64 {
-  box = tab.bounding_box(css(selector))
-  box.y + box.height
-}
 
 // How many lines of text the chronicle shows. None may be cut.
 fn lines_shown(tab: BrowserTab) -> F64 {
@@ -28,8 +24,8 @@ test "the chronicle shows all twelve lines of a duel that's won" {
   tab = open_crowded_garden()
   tab.resize(1280, 800)
   tab.click("Gather all in sight (9)")
-  expect tab.texts(css(".figure"))[0] == "9 (8 needed)"
-  expect lines_shown(tab) == 12.0 and bottom(tab, ".chronicle li:last-child") <= 800.0
+  expect figures(tab)[0] == "9 (8 needed)"
+  expect lines_shown(tab) == 12.0 and bottom(tab, css(".chronicle li:last-child")) <= 800.0
 }
 
 test "a long chronicle fills the window with whole lines, and scrolls to the rest" {
@@ -42,12 +38,12 @@ test "a long chronicle fills the window with whole lines, and scrolls to the res
     expect lines_shown(tab) >= 3.0
 
     // The page's own margin is 15 pixels.
-    spare = F64(height) - bottom(tab, ".chronicle ol")
+    spare = F64(height) - bottom(tab, css(".chronicle ol"))
     expect 0.0 <= spare < 15.0 + line_height
   }
 
   tab.scroll_by(css(".chronicle ol"), 0.0, 2000.0)
-  expect bottom(tab, ".chronicle li:last-child") == bottom(tab, ".chronicle ol")
+  expect bottom(tab, css(".chronicle li:last-child")) == bottom(tab, css(".chronicle ol"))
 
   // On a phone it's the page that scrolls. The entry with a capture takes two lines.
   tab.resize(390, 800)
@@ -61,5 +57,5 @@ test "the chronicle fits below what the computer saw" {
   click_cells(tab, "h3 f5")
   wait(2s)
   expect tab.is_visible(css(".thoughts"))
-  expect lines_shown(tab) == 3.0 and bottom(tab, ".chronicle ol") <= 800.0
+  expect lines_shown(tab) == 3.0 and bottom(tab, css(".chronicle ol")) <= 800.0
 }

@@ -1,7 +1,6 @@
 import test_tabs { BrowserTab, becomes_true, css, open_tab, wait }
-import ../reading {
-  banner, bodies, cells_with, click_all, click_cells, guards, markers, moves_made, open_duel,
-}
+import ../acting { click_all, click_cells, open_duel }
+import ../reading { banner, bodies, cells_with, figures, guards, markers, moves_made, story }
 
 with test_tabs
 
@@ -13,30 +12,28 @@ test "Undo takes back a move with its answer, whether or not that has come yet" 
   tab.click("Undo")
   wait(2s)
   expect bodies(tab) == "h3=12" and moves_made(tab) == 1
-  expect tab.texts(css(".figure")) == ["0 of 8", "12 free, 0 captured", "19 moves left"]
+  expect figures(tab) == ["0 of 8", "12 free, 0 captured", "19 moves left"]
   expect tab.count(css(".thoughts, .sliding, .finale")) == 0
   tab.press("u")
   tab.press("u")
   expect bodies(tab) == "i3=12" and tab.is_disabled("Undo")
 }
 
-fn incense(tab: BrowserTab) -> Text { tab.texts(css(".figure"))[2] }
-
 test "Redo puts back each move with the same answer, at once, and across a reload" {
   tab = open_tab("/")
   expect tab.is_disabled("Redo")
   click_cells(tab, "h3 f5")
   wait(2s)
-  (posts, story) = (guards(tab), tab.texts(css(".chronicle li")))
+  (posts, told) = (guards(tab), story(tab))
   for _ in 0..2 { tab.click("Undo") }
-  expect (bodies(tab), incense(tab)) == ("i3=12", "20 moves left")
+  expect (bodies(tab), figures(tab)[2]) == ("i3=12", "20 moves left")
   tab.click("Redo")
-  expect (bodies(tab), incense(tab)) == ("h3=12", "19 moves left")
+  expect (bodies(tab), figures(tab)[2]) == ("h3=12", "19 moves left")
   tab.reload()
   tab.click("Redo")
   for _ in 0..2 {
-    expect (bodies(tab), incense(tab), guards(tab)) == ("f5=3 h3=9", "18 moves left", posts)
-    expect tab.texts(css(".chronicle li")) == story and story.size == 3
+    expect (bodies(tab), figures(tab)[2], guards(tab)) == ("f5=3 h3=9", "18 moves left", posts)
+    expect story(tab) == told and told.size == 3
     expect tab.is_disabled("Redo") and tab.is_visible("Your move")
     wait(2s)
   }
@@ -46,7 +43,7 @@ test "the computer answers a move that's redone, if it hadn't before the Undo" {
   tab = open_tab("/")
   click_cells(tab, "h3 f5")
   wait(each(0ms, 705ms))
-  for label in ["Undo", "Undo", "Redo"] { tab.click(label) }
+  click_all(tab, ["Undo", "Undo", "Redo"])
   tab.reload()
   tab.click("Redo")
   expect tab.is_visible("Mighty Spirit is thinking…") and moves_made(tab) == 2
@@ -68,7 +65,7 @@ test "Redo goes as far as the ending, and any move or a fresh start forgets it" 
   match each("another move", "the same move", "a new duel") {
     "another move" => click_cells(tab, "h4")
     "the same move" => click_cells(tab, "g3")
-    else => for label in ["New duel", "Begin"] { tab.click(label) }
+    else => click_all(tab, ["New duel", "Begin"])
   }
 
   expect tab.is_disabled("Redo")
@@ -205,7 +202,7 @@ test "a duel that's watched can be paused, and the next one isn't" {
   if each(true, false) {
     tab.click("Resume")
   } else {
-    for label in ["New duel", "Command Heaven", "Begin"] { tab.click(label) }
+    click_all(tab, ["New duel", "Command Heaven", "Begin"])
   }
 
   wait(1s)
@@ -220,7 +217,7 @@ test "a watched duel can't be paused once it's over, and Play again plays it aga
   wait(5s)
   expect moves_made(tab) == 1 and tab.is_visible("Heaven wins") and tab.is_disabled("Pause")
   tab.click("Play again")
-  expect moves_made(tab) == 0 and incense(tab) == "1 move left" and tab.is_enabled("Pause")
+  expect moves_made(tab) == 0 and figures(tab)[2] == "1 move left" and tab.is_enabled("Pause")
   wait(5s)
   expect moves_made(tab) == 1 and tab.is_visible("Heaven wins")
 }

@@ -1,12 +1,8 @@
-import test_tabs { BrowserTab, becomes_true, css, open_tab, wait }
-import ../reading { banner, bodies, click_cells, moves_made, open_duel }
+import test_tabs { becomes_true, css, open_tab, wait }
+import ../acting { click_all, click_cells, open_duel, open_trial }
+import ../reading { banner, bodies, moves_made, passed_trials, story }
 
 with test_tabs
-
-pub fn open_trial(tab: BrowserTab, title: Str) {
-  tab.click("Learn by trials")
-  tab.click(css(".title", text: title))
-}
 
 test "a trial that's won is marked as passed, and leads to the next" {
   tab = open_tab("/")
@@ -47,7 +43,7 @@ test "the duel waits while trials are played" {
 test "a new duel ends a trial" {
   tab = open_tab("/")
   open_trial(tab, "Bar the Gate")
-  for label in ["New duel", "Begin"] { tab.click(label) }
+  click_all(tab, ["New duel", "Begin"])
   expect bodies(tab) == "i3=12" and tab.count(css(".lesson")) == 0 and tab.is_visible("Your move")
 }
 
@@ -62,8 +58,7 @@ test "trials that are passed in two tabs at once are all kept, and so is the due
   second.click("Back to the duel")
   second.reload()
   expect bodies(second) == "h3=12"
-  second.click("Learn by trials")
-  expect second.texts(css("button:has(.passed) .numeral")) == ["5", "6"]
+  expect passed_trials(second) == ["5", "6"]
 }
 
 test "following the hints wins a trial against the computer's defense" {
@@ -105,7 +100,7 @@ test "a trial has its own Redo, and leaves the waiting duel's alone" {
   open_trial(tab, "Fiery Eyes")
   expect tab.is_disabled("Redo")
   click_cells(tab, "e9")
-  for label in ["Merge into e5 (8)", "Undo", "Redo"] { tab.click(label) }
+  click_all(tab, ["Merge into e5 (8)", "Undo", "Redo"])
   expect bodies(tab) == "e5=8 i3=4" and tab.is_visible("Next trial")
   tab.click("Undo")
   if each(true, false) { tab.click("Back to the duel") } else { tab.reload() }
@@ -118,7 +113,7 @@ test "a paused duel is still paused after a trial, which isn't" {
   tab = open_duel(seat: "Watch")
   expect becomes_true(5s, () => moves_made(tab) == 2)
   tab.click("Pause")
-  story = tab.texts(css(".chronicle li"))
+  told = story(tab)
   open_trial(tab, "Pluck a Hair")
   always(
     () => not tab.is_visible("Paused"),
@@ -126,19 +121,17 @@ test "a paused duel is still paused after a trial, which isn't" {
       click_cells(tab, "h2 f4")
       wait(2s)
       expect bodies(tab) == "e5=5 f4=3 h2=4" and moves_made(tab) == 2
-      if each(false, true) {
-        for label in ["Undo", "Redo"] { tab.click(label) }
-      }
+      if each(false, true) { click_all(tab, ["Undo", "Redo"]) }
     },
   )
 
   tab.click("Back to the duel")
   wait(5s)
-  expect tab.is_visible("Paused") and tab.texts(css(".chronicle li")) == story
+  expect tab.is_visible("Paused") and story(tab) == told
   match each("Resume", "a reload", "a new duel") {
     "Resume" => tab.click("Resume")
     "a reload" => tab.reload()
-    else => for label in ["New duel", "Begin"] { tab.click(label) }
+    else => click_all(tab, ["New duel", "Begin"])
   }
 
   expect not tab.is_visible("Paused") and becomes_true(5s, () => moves_made(tab) == 3)

@@ -1,5 +1,6 @@
 import test_tabs { css }
-import ../reading { cells_with, open_crowded_garden }
+import ../acting { open_crowded_garden }
+import ../reading { cells_with }
 import ../rules/hex
 
 with test_tabs

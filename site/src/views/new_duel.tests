@@ -1,9 +1,8 @@
 import test_tabs { BrowserTab, becomes_true, css, open_tab, wait }
+import ../acting { arrange, click_all, click_cells, open_duel, open_trial, put }
 import ../reading {
-  banner, bodies, click_all, click_cells, figures, guards, markers, moves_made, open_duel,
+  banner, bodies, bottom, chosen, figures, guards, markers, moves_made, ring_guards, story,
 }
-import ./arranging { arrange, put }
-import ./lessons { open_trial }
 
 with test_tabs
 
@@ -21,11 +20,11 @@ test "the dialog warns of replacing a duel with something to undo or redo, and C
   expect warns(tab)
   open_trial(tab, "Fiery Eyes")
   expect warns(tab)
-  for label in ["Back to the duel", "Undo"] { tab.click(label) }
+  click_all(tab, ["Back to the duel", "Undo"])
   expect warns(tab)
   tab.click("Redo")
   expect bodies(tab) == "h3=12"
-  for label in ["New duel", "Begin"] { tab.click(label) }
+  click_all(tab, ["New duel", "Begin"])
   expect bodies(tab) == "i3=12" and not warns(tab)
 }
 
@@ -59,33 +58,18 @@ test "it goes by this tab's duel, and not by a trial or another tab's" {
   expect warns(tab)
 }
 
-// The formation that's chosen, if the dialog is open, and the odds.
-pub fn chosen(tab: BrowserTab) -> Text {
-  formations = css(".formations [aria-pressed='true']")
-  expect tab.count(formations) <= 1
-  formation = if tab.count(formations) == 0 {
-    none
-  } else {
-    tab.attribute(formations, "aria-label")
-  }
-
-  opener = tab.texts(css(".openers [aria-pressed='true']")).join(" and ")
-  "{formation else "No formation"}, {tab.value("Incense")}, {opener}"
-}
-
-const ring = "c3 c4 c5 d3 d6 e3 e7 f3 f6 g3 g4 g5"
 const watchtowers = "b1 b6 c4 d3 d6 e2 e8 f3 f6 g4 h1 h6"
 
 test "Heaven opens The Pincer, and Undo and Redo keep to that start across reloads" {
   tab = open_tab("/")
   click_all(tab, ["New duel", "Play with a friend", "The Pincer", "Begin"])
-  expect (bodies(tab), guards(tab), figures(tab)[2]) == ("a3=6 i3=6", ring, "20 moves left")
+  expect (bodies(tab), guards(tab), figures(tab)[2]) == ("a3=6 i3=6", ring_guards, "20 moves left")
   expect banner(tab) == "Heaven to move: Heaven has to capture 5 hairs, or outlast the incense."
   click_cells(tab, "g4 h4 a3 b4")
   expect tab.is_visible("Heaven to move") and figures(tab)[2] == "19 moves left"
   tab.reload()
   click_all(tab, ["Undo", "Undo"])
-  expect (bodies(tab), guards(tab), figures(tab)[2]) == ("a3=6 i3=6", ring, "20 moves left")
+  expect (bodies(tab), guards(tab), figures(tab)[2]) == ("a3=6 i3=6", ring_guards, "20 moves left")
   expect tab.is_visible("Heaven to move") and tab.is_disabled("Undo")
   tab.reload()
   click_all(tab, ["Redo", "Redo"])
@@ -244,7 +228,7 @@ test "at each level, the computer takes the Monkey King's win from here, and aga
   for _ in 0..2 {
     expect moves_made(tab) == 0
     wait(5s)
-    expect tab.texts(css(".chronicle li")) == ["9 at h3 merges into f5, making 12."]
+    expect story(tab) == ["9 at h3 merges into f5, making 12."]
     expect tab.is_visible("The Monkey King wins")
     tab.click("Play again")
   }
@@ -259,7 +243,7 @@ test "at each level, the computer takes Heaven's win from here if the odds let i
   begin_from_here(tab, choices: ["Be the Monkey King", level, "Heaven"])
   expect tab.is_visible("{commander} is thinking…")
   wait(5s)
-  expect tab.texts(css(".chronicle li")) is [
+  expect story(tab) is [
     "A guard marches from g3 to h2. Heaven captures 9 at h3!"
       | "A guard marches from h4 to i3. Heaven captures 9 at h3!",
   ]
@@ -340,7 +324,7 @@ test "arranging From here leaves the duel, its Redo and the save alone, until it
   saved = tab.stored(:local, "duel")
   click_all(tab, ["New duel", "From here", "Cancel"])
   arrange(tab, choices: ["From here"])
-  expect (bodies(tab), guards(tab)) == ("f5=3 h3=9", ring)
+  expect (bodies(tab), guards(tab)) == ("f5=3 h3=9", ring_guards)
   expect chosen(tab) == "No formation, 18, Heaven"
   put(tab, "Erase", "c3")
   tab.click("Cancel")
@@ -353,7 +337,7 @@ test "arranging From here leaves the duel, its Redo and the save alone, until it
   click_all(tab, ["Begin", "New duel"])
   expect extras(tab) == "My own" and chosen(tab) == "My own, 18, Heaven"
   click_all(tab, ["The Ring", "Begin", "New duel", "My own", "Begin"])
-  expect (bodies(tab), guards(tab)) == ("f5=3 h3=9", ring)
+  expect (bodies(tab), guards(tab)) == ("f5=3 h3=9", ring_guards)
 }
 
 test "choosing and arranging From here saves nothing over another tab's duel" {
@@ -407,11 +391,6 @@ test "a start from here is This duel's even with The Ring's pieces, but not with
   click_all(tab, ["Begin", "New duel"])
   expect extras(tab) == name and chosen(tab) == "{name}, 18, Heaven"
   expect tab.stored(:local, "own") == own
-}
-
-fn bottom(tab: BrowserTab, target: Str) -> F64 {
-  box = tab.bounding_box(target)
-  box.y + box.height
 }
 
 // The sign is always drawn, so this asks whether it's in the dialog and wholly clear of its lid.

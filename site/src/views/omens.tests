@@ -1,5 +1,6 @@
 import test_tabs { css }
-import ../reading { cells_with, click_cells, open_duel }
+import ../acting { click_cells, open_duel }
+import ../reading { cells_with }
 
 with test_tabs
 

@@ -1,5 +1,6 @@
 import test_tabs { BrowserTab, css }
-import ../reading { click_cells, markers, open_duel }
+import ../acting { click_cells, open_duel }
+import ../reading { markers }
 
 with test_tabs
 

@@ -1,5 +1,6 @@
-import test_tabs { css }
-import ../reading { click_cells, open_duel }
+import test_tabs
+import ../acting { click_cells, open_duel }
+import ../reading { figures }
 
 with test_tabs
 
@@ -10,5 +11,5 @@ test "the tally counts up to the goal, and past it says what was needed" {
   tab.click("Send {left_behind}")
   click_cells(tab, "i2 g4 h4 h3")
   tab.click("Merge into f5 ({12 - left_behind})")
-  expect tab.texts(css(".figure"))[0] == figure
+  expect figures(tab)[0] == figure
 }

@@ -1,6 +1,5 @@
 import test_tabs { BrowserTab, css, open_tab, wait }
-import ../reading { click_all, click_cells }
-import ./lessons { open_trial }
+import ../acting { click_all, click_cells, open_trial }
 
 with test_tabs
 
