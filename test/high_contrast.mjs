@@ -101,9 +101,13 @@ const profile = fs.mkdtempSync(path.join(os.tmpdir(), "high-contrast-"))
 const chromium = spawn(
   program,
   ["--headless", "--no-sandbox", "--remote-debugging-pipe", `--user-data-dir=${profile}`],
-  { stdio: ["ignore", "ignore", "ignore", "pipe", "pipe"], timeout: 300_000 },
+  { stdio: ["ignore", "ignore", "pipe", "pipe", "pipe"], timeout: 300_000 },
 )
 const ended = once(chromium, "exit")
+
+// Chromium's helpers can outlive it, and go on writing to the profile. They share its standard
+// error, so that only closes when they've all gone.
+const helpersEnded = once(chromium.stderr.resume(), "close")
 
 // Chromium's protocol ends each message with a zero.
 let lastId = 0, unread = "", sessionId
@@ -166,7 +170,7 @@ try {
   }
 } finally {
   chromium.kill()
-  await ended
+  await Promise.all([ended, helpersEnded])
   server.close()
   fs.rmSync(profile, { recursive: true, force: true, maxRetries: 10 })
 }
