@@ -8,8 +8,8 @@ import ./reading {
   ring_guards, story,
 }
 import ./rules/choices
-import ./rules/position { move_of, opening }
-import ./rules/start { ring_with }
+import ./rules/position { opening }
+import ./rules/samples { move_of, ring_with }
 import ./thinker { Device }
 
 with test_tabs
@@ -415,7 +415,7 @@ fn with_a_bad_move() -> Saved {
 }
 
 fn with_eleven_guards() -> Saved {
-  Saved { ..with_a_bad_move(), start: Start { formation: :arranged(ring_with("c3=.")) } }
+  Saved { ..with_a_bad_move(), start: Start { formation: :arranged(ring_with("i3=12 c3=.")) } }
 }
 
 test "the computer's moves are kept after a damaged save" {

@@ -1,4 +1,5 @@
-import ../rules/position { move_of, opening }
+import ../rules/position { opening }
+import ../rules/samples { move_of }
 
 fn three_moves_in() -> Duel {
   var duel = Duel(opening)

@@ -1,6 +1,7 @@
 import ../rules/choices { scattered }
 import ../rules/hex { at }
-import ../rules/position { arranged, move_of, opening }
+import ../rules/position { opening }
+import ../rules/samples { move_of, ring_position }
 
 fn amounts(position: Position, from: Str, portion: Int?) -> Text {
   for_piece(position, at(from), portion).map(it => "{hex.name(it.move.to)}={it.strength}").join(" ")
@@ -19,17 +20,17 @@ test "each cell is offered the most that can reach it, or else just the portion"
 test "a piece is offered nothing out of turn" { expect amounts(opening, "g3", none) == "" }
 
 test "the Monkey King's offers say what would come of them" {
-  position = arranged([("h3", 11), ("f5", 1)], marched: [("g4", "a1")])
+  position = ring_position("h3=11 f5=1 g4=. a1=G")
   expect outlook(position, "h3", "f5") == :winning
   expect outlook(position, "h3", "g4") == :doomed
   expect outlook(position, "h3", "i3") == :quiet
-  expect outlook(arranged([("h2", 12)]), "h2", "i1") == :exposed
+  expect outlook(ring_position("h2=12"), "h2", "i1") == :exposed
 }
 
 test "nothing is exposed while Heaven sleeps" { expect outlook(opening, "i3", "i1") == :quiet }
 
 test "a guard's offers say what would come of them" {
-  position = arranged([("e2", 7), ("e5", 1), ("i1", 4)], turn: :heaven)
+  position = ring_position("e2=7 e5=1 i1=4", turn: :heaven)
   expect outlook(position, "e3", "d2") == :fatal
   expect outlook(position, "g3", "h2") == :capturing
   expect outlook(position, "g3", "g2") == :quiet
@@ -46,7 +47,7 @@ test "every move that's allowed is on offer, once the right portion is chosen" {
 }
 
 test "a move is marked if it lets a guard in behind another body" {
-  position = arranged([("h4", 1), ("i3", 11)], marched: [("g4", "h3"), ("c3", "i2")])
+  position = ring_position("h4=1 i3=11 g4=. h3=G c3=. i2=G")
   expect threats.exposed(position) == [at("h4")]
   left = position.following(move_of(:leap, "h4", "e4"))
   expect left.following(move_of(:march, "g5", "h4")).ending() == :monkey_subdued
@@ -54,6 +55,6 @@ test "a move is marked if it lets a guard in behind another body" {
 }
 
 test "a body that's marked already doesn't put a mark on every other move" {
-  position = arranged([("i1", 3), ("a3", 9)])
+  position = ring_position("i1=3 a3=9")
   expect threats.exposed(position) == [at("i1")] and outlook(position, "a3", "a2") == :quiet
 }

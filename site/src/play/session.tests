@@ -1,7 +1,8 @@
 import random
 import ../rules/choices
-import ../rules/position { Position, move_of }
-import ../rules/start { Odds, Opener, haphazard, ring_with, standard }
+import ../rules/position { Position }
+import ../rules/samples { move_of, ring_with }
+import ../rules/start { Odds, Opener, haphazard, standard }
 
 // A duel as a plain stack of its positions, who plays it, and that stack as each Undo found it.
 data Story { positions: List<Position>, seat: Seat, before_undos: List<List<Position>> = [] }
@@ -131,7 +132,9 @@ test "what's saved to be redone stops at its first bad move, and has to begin wi
 }
 
 test "a saved start that's refused gives The Ring, without even the moves that The Ring allows" {
-  pieces = ring_with(each("c3=.", "c3=. e5=G", "a1=1", "i3=7", "c3=. b2=G a1=1 i3=8", "i3=4 e5=8"))
+  pieces = ring_with(
+    each("i3=12 c3=.", "i3=12 c3=. e5=G", "i3=12 a1=1", "i3=7", "c3=. b2=G a1=1 i3=8", "i3=4 e5=8")
+  )
   start = Start { formation: :arranged(pieces), odds: Odds { incense: 5 } }
   (setup, step) = (Setup { seat: :both, level: :fair }, move_of(:leap, "i3", "h3"))
   expect Session.of(setup, start) is none

@@ -1,9 +1,9 @@
-import ../rules/position { arranged, move_of }
+import ../rules/samples { move_of, ring_position }
 import ../search/heaven
 import ../search/monkey
 
 test "each of the Monkey King's moves is told with its strengths" {
-  board = arranged([("h1", 1), ("h3", 2), ("h6", 5), ("g2", 4)]).board
+  board = ring_position("h1=1 h3=2 h6=5 g2=4").board
   expect describe(board, move_of(:leap, "h3", "f5")) == "2 leaps from h3 to f5"
   expect describe(board, move_of(:leap, "h6", "h5")) == "5 steps from h6 to h5"
   expect describe(board, move_of(:split(3), "h6", "h4")) == "5 at h6 splits off 3 to h4"
@@ -13,7 +13,7 @@ test "each of the Monkey King's moves is told with its strengths" {
 }
 
 test "one march can capture two bodies" {
-  before = arranged([("h3", 1), ("h4", 2), ("a3", 9)], marched: [("c3", "i4")], turn: :heaven)
+  before = ring_position("h3=1 h4=2 a3=9 c3=. i4=G", turn: :heaven)
   told = retell(Turn { before, move: move_of(:march, "i4", "i3") })
   expect told == "A guard marches from i4 to i3. Heaven captures 1 at h3 and 2 at h4!"
 }

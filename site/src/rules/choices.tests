@@ -1,5 +1,5 @@
 import random
-import ./board { Piece, Strength }
+import ./board { Piece }
 import ./moves { Kind }
 import ./position { Side, opening }
 

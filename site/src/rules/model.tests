@@ -6,7 +6,8 @@ import ./choices { imaginable, scattered }
 import ./hex
 import ./moves { Move }
 import ./position { Ending, Position, Side, opening }
-import ./start { Odds, Refusal, Start, haphazard, standard, walled_in }
+import ./samples { walled_in }
+import ./start { Odds, Refusal, Start, haphazard, standard }
 
 // Neighbors in a row are 2 apart in x, and those in the next row are 1 to either side.
 data Spot { x: Int, y: Int }

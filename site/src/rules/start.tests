@@ -1,26 +1,6 @@
 import random
 import ./hex { at, names }
-
-// Makes changes such as "c3=. b2=G a1=7" to some pieces.
-pub fn changed(take pieces: Layout, changes: Str) -> Layout {
-  for change in changes.words() {
-    pieces[at(change[..2])] = match change[3..] {
-      "." => :empty
-      "G" => :guard
-      else => :body(change[3..].to_int() else panic("that isn't a piece"))
-    }
-  }
-
-  pieces
-}
-
-pub fn ring_with(changes: Str) -> Layout { changed(Formation.ring.pieces(), changes) }
-
-// Guards fill the top two rows and c4, and doubles of 2 wall them in.
-pub fn walled_in() -> Layout {
-  guards = "a1=G a2=G a3=G a4=G a5=G b1=G b2=G b3=G b4=G b5=G b6=G c4=G"
-  changed(List.filled(hex.cell_count, Piece.empty), "{guards} c1=2 c2=2 c3=2 c5=2 c6=2 c7=2")
-}
+import ./samples { ring_with, walled_in }
 
 // A start that's often refused, for any of the reasons, and often isn't.
 pub fn haphazard(seed: Int) -> Start {
@@ -63,16 +43,16 @@ test "each standard formation has its own pieces and odds" {
 
 test "the first reason that applies is the one that's given" {
   cases: List<(Text, Refusal?)> = [
-    ("e5=G i3=. a1=1", :guard_in_garden),
-    ("c3=. d4=G", :guard_in_garden),
-    ("c3=. i3=.", :guards(11)),
-    ("b2=G a1=1", :guards(13)),
-    ("c3=. b2=G a1=1", :strength(13)),
+    ("e5=G a1=1", :guard_in_garden),
+    ("i3=12 c3=. d4=G", :guard_in_garden),
+    ("c3=.", :guards(11)),
+    ("i3=12 b2=G a1=1", :guards(13)),
+    ("i3=12 c3=. b2=G a1=1", :strength(13)),
     ("c3=. b2=G a1=1 i3=6", :strength(7)),
-    ("c3=. b2=G a1=1 i3=. e5=8", :surrounded(at("a1"))),
+    ("c3=. b2=G a1=1 e5=8", :surrounded(at("a1"))),
     ("i3=4 f5=8", :already_won),
     ("i3=1 e5=7", none),
-    ("i3=. e4=6 e5=6", none),
+    ("e4=6 e5=6", none),
   ]
   for (changes, expected) in cases { expect refusal(ring_with(changes)) == expected }
 }

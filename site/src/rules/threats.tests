@@ -1,22 +1,21 @@
 import ./choices { scattered }
 import ./hex { names }
-import ./position { arranged, move_of }
+import ./samples { move_of, ring_position }
 
 test "three small doubles that could gather into eight are a threat" {
-  position = arranged([("e4", 3), ("e5", 2), ("e6", 3)])
+  position = ring_position("e4=3 e5=2 e6=3")
   expect winning_move(position) == move_of(:gather, "e5", "e5")
 }
 
 test "doubles that add up to seven, or hide each other, are harmless" {
-  expect winning_move(arranged([("e4", 3), ("e5", 1), ("e6", 3), ("i3", 5)])) is none
-  hidden = arranged([("e1", 7), ("e3", 1), ("e5", 1)], marched: [("e3", "a1")])
+  expect winning_move(ring_position("e4=3 e5=1 e6=3 i3=5")) is none
+  hidden = ring_position("e1=7 e3=1 e5=1 a1=G")
   expect winning_move(hidden) is none
 }
 
 test "one hair in the garden is a threat if a far body can see it through a gap" {
-  bodies = [("e1", 11), ("e6", 1)]
-  expect winning_move(arranged(bodies)) is none
-  open = arranged(bodies, marched: [("e3", "d2")], turn: :heaven)
+  expect winning_move(ring_position("e1=11 e6=1")) is none
+  open = ring_position("e1=11 e6=1 e3=. d2=G", turn: :heaven)
   expect winning_move(open) is none
   expect looming_win(open) == move_of(:merge, "e1", "e6")
 }
@@ -35,7 +34,7 @@ test "the quick check agrees with playing out every move" {
 
 test "a body is exposed if one march would close its last side" {
   // The guard at e3 can corner e1, and the one at i4 can get behind h3.
-  position = arranged([("e1", 2), ("h3", 4), ("e5", 1), ("a3", 5)], marched: [("c3", "i4")])
+  position = ring_position("e1=2 h3=4 e5=1 a3=5 c3=. i4=G")
   expect names(exposed(position)) == "e1 h3"
   expect exposed(Position { ..position, incense: 1 }).is_empty()
 }

@@ -1,31 +1,32 @@
 import ../rules/choices { scattered }
 import ../rules/hex { at }
-import ../rules/position { arranged, move_of, opening }
+import ../rules/position { opening }
+import ../rules/samples { move_of, ring_position }
 
 const hopeless = Skill { depth: 1, whim: 15_000 }
 
 test "even a hopeless commander blocks the line along which two doubles would merge" (seed: u16) {
-  position = arranged([("e2", 7), ("e6", 1), ("a3", 4)], marched: [("e3", "i5")], turn: :heaven)
+  position = ring_position("e2=7 e6=1 a3=4 e3=. i5=G", turn: :heaven)
   verdict = choose(position, hopeless, seed) else panic("there are marches")
   expect verdict.move.to == at("e3")
   expect verdict.marches - verdict.fatal == 2
 }
 
 test "Heaven still marches when nothing can save it" {
-  position = arranged([("e4", 3), ("e5", 2), ("e6", 3)], turn: :heaven)
+  position = ring_position("e4=3 e5=2 e6=3", turn: :heaven)
   verdict = choose(position, hopeless, 1) else panic("there are marches")
   expect position.allows(verdict.move)
   expect (verdict.marches, verdict.fatal, verdict.positions) == (30, 30, 30)
 }
 
 test "Heaven springs a trap that's ready" {
-  position = arranged([("h3", 4), ("a3", 8)], marched: [("c3", "i4")], turn: :heaven)
+  position = ring_position("h3=4 a3=8 c3=. i4=G", turn: :heaven)
   skill = Skill { depth: each(1, 2), whim: 10 }
   expect choose(position, skill, 1)?.move == move_of(:march, "i4", "i3")
 }
 
 test "there's no march once the duel is over" {
-  expect choose(arranged([("e5", 8)], turn: :heaven), hopeless, 1) is none
+  expect choose(ring_position("e5=8", turn: :heaven), hopeless, 1) is none
 }
 
 fn plain_minimax(position: Position, depth: Int) -> Int {

@@ -1,7 +1,8 @@
 import random
 import ../rules/choices
 import ../rules/picture
-import ../rules/position { Ending, arranged, move_of, opening }
+import ../rules/position { Ending, opening }
+import ../rules/samples { move_of, ring_position }
 import ../rules/threats
 
 // A side with no level moves at random.
@@ -95,7 +96,7 @@ test "each commander sees a win coming one move sooner than the one below him" {
 }
 
 test "Heaven makes the capture that wins, and doesn't put it off for a move" {
-  position = arranged([("i1", 7), ("i3", 5)], turn: :heaven)
+  position = ring_position("i1=7 i3=5", turn: :heaven)
   for seed in 0..4 {
     expect think(position, :hard, seed)?.move() == move_of(:march, "g3", "h2")
   }

@@ -5,7 +5,7 @@ import ../reading {
   banner, bodies, cells_with, chosen, figures, guards, moves_made, ring_guards, story,
 }
 import ../rules/hex
-import ../rules/start { ring_with }
+import ../rules/samples { ring_with }
 
 with test_tabs
 
