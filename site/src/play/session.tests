@@ -20,6 +20,13 @@ fn Story.undone(self) -> Story? {
   none
 }
 
+fn allowed_start(edit rng: random.Rng) -> Start {
+  loop {
+    tried = haphazard(rng.below(1_000_000))
+    if tried.position() is not none { return tried }
+  }
+}
+
 // Tries anything at all, while a duel is being arranged.
 fn meddle(edit session: Session, edit rng: random.Rng) {
   match rng.below(8) {
@@ -41,12 +48,8 @@ test "moves, Undo, Redo, trials, arranging and reloads in any order agree with a
   setup: Setup,
   seed: u32,
 ) {
-  var rng = random.new(seed), start = copy standard[rng.below(3)]
-  if each(false, true) {
-    start = haphazard(seed)
-    while start.position() is none { start = haphazard(rng.below(1_000_000)) }
-  }
-
+  var rng = random.new(seed)
+  start = if each(false, true) { allowed_start(edit rng) } else { standard[rng.below(3)] }
   first = start.position() else panic("that start is allowed")
   var session = Session.of(setup, start) else panic("that start is allowed")
 
@@ -165,11 +168,4 @@ test "all through a duel or a trial, From here begins at the position on the boa
   }
 
   expect session.start_from_here() is none
-}
-
-fn allowed_start(edit rng: random.Rng) -> Start {
-  loop {
-    tried = haphazard(rng.below(1_000_000))
-    if tried.position() is not none { return tried }
-  }
 }

@@ -1,25 +1,11 @@
 import ../rules/choices
-import ../rules/position { Side }
-import ../rules/threats
+import ../rules/forcing { can_force_a_win }
 import ../search/rival
 import ./words
 
-// Whether `side` wins against every defense.
-fn can_force(position: Position, side: Side) -> Bool {
-  if position.ending() is some(ending) { return ending.winner() == side }
-  if threats.winning_move(position) is not none { return side == :monkey }
-  if position.turn == :monkey and position.incense == 1 { return side == :heaven }
-  options = choices.all(position)
-  if position.turn == side {
-    options.any(move => can_force(position.following(move), side))
-  } else {
-    options.all(move => can_force(position.following(move), side))
-  }
-}
-
 fn solutions(trial: Trial) -> List<Text> {
   start = trial.start()
-  winners = choices.all(start).filter(move => can_force(start.following(move), start.turn))
+  winners = choices.all(start).filter(move => can_force_a_win(start.following(move), start.turn))
   winners.map(move => words.describe(start.board, move))
 }
 
@@ -46,7 +32,7 @@ test "the search that gives hints finds a solution to each trial" {
   start = each(Trial.all).start()
   for seed in 0..3 {
     hint = rival.think(start, :hard, seed)?.move() else panic("a trial isn't over at its start")
-    expect can_force(start.following(hint), start.turn)
+    expect can_force_a_win(start.following(hint), start.turn)
   }
 }
 

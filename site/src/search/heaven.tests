@@ -81,15 +81,18 @@ test "the march that's chosen is minimax's, for the same misjudgments" {
 
 // Whether the Monkey King can force a score of `target` or more. Plain minimax is too slow four
 // moves deep, but this can stop at the first move that settles the question.
-fn can_force(position: Position, depth: Int, target: Int) -> Bool {
+fn can_force_a_score(position: Position, depth: Int, target: Int) -> Bool {
   if depth <= 0 or position.ending() is not none or threats.winning_move(position) is not none {
     return plain_minimax(position, 0) >= target
   }
 
   if position.turn == :monkey {
-    choices.all(position).any(move => can_force(position.following(move), depth - 1, target))
+    choices.all(position)
+      .any(move => can_force_a_score(position.following(move), depth - 1, target))
   } else {
-    choices.all(position).all(move => can_force(position.following(move), depth - 1, target))
+    choices
+      .all(position)
+      .all(move => can_force_a_score(position.following(move), depth - 1, target))
   }
 }
 
@@ -101,11 +104,11 @@ test "four moves deep, the chosen march has its true value, and no other is bett
   var search = Search {}
   next = position.following(chosen)
   value = search.value(next, 3, -unbounded, unbounded)
-  expect can_force(next, 3, value) and not can_force(next, 3, value + 1)
+  expect can_force_a_score(next, 3, value) and not can_force_a_score(next, 3, value + 1)
 
   errors = Map.of(misjudged(position, 6, seed), it => it)
   for march, error in errors {
-    expect can_force(position.following(march), 3, value + errors[chosen] - error)
+    expect can_force_a_score(position.following(march), 3, value + errors[chosen] - error)
   }
 }
 

@@ -1,4 +1,5 @@
 import ../rules/choices { scattered }
+import ../rules/forcing { can_force_a_win }
 import ../rules/position { opening }
 import ../rules/samples { move_of, ring_position }
 
@@ -36,17 +37,6 @@ test "with one hopeless move left, he still makes for the garden" {
   expect choose(position, 50, 1)?.move == move_of(:split(3), "h3", "f5")
 }
 
-fn can_force_a_win(position: Position) -> Bool {
-  if position.ending() is some(ending) { return ending == :peaches_taken }
-  if threats.winning_move(position) is not none { return true }
-  options = choices.all(position)
-  if position.turn == :heaven {
-    return options.all(it => can_force_a_win(position.following(it)))
-  }
-
-  position.incense > 1 and options.any(it => can_force_a_win(position.following(it)))
-}
-
 test "whenever he's sure of a win or a loss, he's right" {
   set_time_limit(120s)
   var wins = 0, losses = 0
@@ -55,10 +45,10 @@ test "whenever he's sure of a win or a loss, he's right" {
     if threats.winning_move(position) is not none { continue }
     verdict = choose(position, 400, seed) else continue
     if verdict.hope == 1.0 {
-      expect can_force_a_win(position.following(verdict.move))
+      expect can_force_a_win(position.following(verdict.move), :monkey)
       wins += 1
     } else if verdict.hope == 0.0 {
-      expect not can_force_a_win(position)
+      expect not can_force_a_win(position, :monkey)
       losses += 1
     }
   }

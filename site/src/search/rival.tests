@@ -1,9 +1,9 @@
 import random
 import ../rules/choices
+import ../rules/forcing { can_force_a_win }
 import ../rules/picture
 import ../rules/position { Ending, opening }
 import ../rules/samples { move_of, ring_position }
-import ../rules/threats
 
 // A side with no level moves at random.
 fn play_out(king: Level?, commander: Level?, seed: Int) -> Ending {
@@ -45,17 +45,6 @@ test "each level searches with its own depth, whim and number of daydreams" {
   expect think(opening, level, 1) is some(:of_monkey(dreamed)) and dreamed.daydreams == daydreams
 }
 
-// Whether the Monkey King wins within this many of his own moves, against every defense.
-fn wins_within(position: Position, count: Int) -> Bool {
-  if position.ending() is some(ending) { return ending == :peaches_taken }
-  if position.turn == :heaven {
-    return choices.all(position).all(march => wins_within(position.following(march), count))
-  }
-
-  if threats.winning_move(position) is not none { return true }
-  count > 1 and choices.all(position).any(move => wins_within(position.following(move), count - 1))
-}
-
 // Of the 36 marches that stop a win at once, just one stops a win in two.
 const two_from_the_feast = picture.read("""
         . . . . .
@@ -91,7 +80,8 @@ test "each commander sees a win coming one move sooner than the one below him" {
   position = Position { board, turn: :heaven, incense: 10 }
   for level in [stronger, weaker] {
     march = think(position, level, 1)?.move() else panic("there are marches")
-    expect wins_within(position.following(march), count) == (level == weaker)
+    hurried = Position { ..position.following(march), incense: count }
+    expect can_force_a_win(hurried, :monkey) == (level == weaker)
   }
 }
 
