@@ -9,6 +9,8 @@ import ./arrangement { Arrangement, Change }
 import ./duel { Duel, Seat, plays }
 import ./trials { Trial }
 
+part saved, proofs/session
+
 pub data Setup { seat: Seat = :monkey, level: Level = :easy }
 pub data Attempt { trial: Trial, duel: Duel }
 pub data Draft { setup: Setup, arrangement: Arrangement }
@@ -189,108 +191,4 @@ pub fn Session.redo(edit self) {
   if @draft is not none { return }
   seat = @setup().seat
   if edit @attempt is some(attempt) { attempt.duel.redo(seat) } else { @full_duel.redo(seat) }
-}
-
-// Undo and then Redo gives back exactly the same duel or trial, with its whole history.
-pub proof fn redo_reverses_undo(session: Session) {
-  require session.current().can_take_back(session.setup().seat)
-  claim redone(taken_back(session)) == session
-
-  spec earlier = taken_back(session)
-  spec again = redone(earlier)
-  if session.draft is none {
-    duel.undo_loses_nothing(
-      earlier.current(),
-      session.current(),
-      again.current(),
-      session.setup().seat,
-    )
-  }
-}
-
-// A claim can't change a value, so these two give it the changed one.
-fn taken_back(take session: Session) -> Session {
-  session.take_back()
-  session
-}
-
-fn redone(take session: Session) -> Session {
-  session.redo()
-  session
-}
-
-// A duel is saved as its start and its moves, so no saved text can put a position on the board that
-// the rules couldn't reach from a start that's allowed.
-pub data Saved {
-  setup: Setup = Setup {},
-  start: Start = Start {},
-  moves: List<Move> = [],
-  undone: List<Move> = [],
-}
-
-Saved is Json
-Setup is Json
-
-pub fn Session.to_saved(self) -> Saved {
-  Saved {
-    setup: @chosen,
-    start: @start,
-    moves: @full_duel.turns.map(turn => turn.move),
-    undone: @full_duel.undone.map(turn => turn.move),
-  }
-}
-
-// Replays the moves as far as they're allowed. What was undone only counts if they all were, and
-// if it begins with a person's move. A start that's refused gives a new duel in The Ring.
-pub fn Saved.restore(self) -> Session {
-  spec is_allowed = @start.position() is not none
-  claim result.chosen == @setup and result.attempt is none and result.draft is none
-  claim if is_allowed { result.start == @start } else { result.is_fresh(@setup, Start {}) }
-  claim result.full_duel.replays(@moves)
-  claim if is_allowed and @moves.get(result.full_duel.turns.size) is some(next) {
-    not result.full_duel.position.allows(next)
-  }
-
-  claim if is_allowed
-      and result.full_duel.turns.size == @moves.size
-      and plays(@setup.seat, result.full_duel.position.turn) {
-    result.full_duel.recalls(@undone)
-  } else {
-    not result.full_duel.can_redo()
-  }
-
-  claim never panics
-
-  var restored = Session.of(@setup, @start) else return Session(@setup)
-  for i, move in @moves {
-    invariant restored.full_duel.turns.size == i and restored.full_duel.replays(@moves)
-    invariant not restored.full_duel.can_redo() and restored.draft is none
-
-    if not restored.play(move) { return restored }
-  }
-
-  if plays(@setup.seat, restored.full_duel.position.turn) { restored.full_duel.recall(@undone) }
-  restored
-}
-
-// What's saved brings back the same players, start and duel, with every turn of its history and
-// all that can be redone.
-pub proof fn saving_loses_nothing(session: Session) {
-  spec restored = session.to_saved().restore()
-  claim restored.chosen == session.chosen and restored.full_duel == session.full_duel
-  claim restored.start == session.start
-
-  duel.same_moves_tell_the_same_story(
-    session.full_duel,
-    restored.full_duel,
-    session.to_saved().moves,
-    restored.full_duel.turns.size,
-  )
-  duel.same_moves_are_redone_alike(
-    session.full_duel, restored.full_duel, restored.full_duel.undone.size,
-  )
-}
-
-pub proof fn reads_back_from_json(saved: Saved) {
-  claim json.decode<Saved>(json.encode(saved)) == saved
 }

@@ -1,0 +1,52 @@
+// The claims that compare two calls: that Redo reverses Undo, and that a save reads back.
+part of session
+
+// Undo and then Redo gives back exactly the same duel or trial, with its whole history.
+pub proof fn redo_reverses_undo(session: Session) {
+  require session.current().can_take_back(session.setup().seat)
+  claim redone(taken_back(session)) == session
+
+  spec earlier = taken_back(session)
+  spec again = redone(earlier)
+  if session.draft is none {
+    duel.undo_loses_nothing(
+      earlier.current(),
+      session.current(),
+      again.current(),
+      session.setup().seat,
+    )
+  }
+}
+
+// A claim can't change a value, so these two give it the changed one.
+fn taken_back(take session: Session) -> Session {
+  session.take_back()
+  session
+}
+
+fn redone(take session: Session) -> Session {
+  session.redo()
+  session
+}
+
+// What's saved brings back the same players, start and duel, with every turn of its history and
+// all that can be redone.
+pub proof fn saving_loses_nothing(session: Session) {
+  spec restored = session.to_saved().restore()
+  claim restored.chosen == session.chosen and restored.full_duel == session.full_duel
+  claim restored.start == session.start
+
+  duel.same_moves_tell_the_same_story(
+    session.full_duel,
+    restored.full_duel,
+    session.to_saved().moves,
+    restored.full_duel.turns.size,
+  )
+  duel.same_moves_are_redone_alike(
+    session.full_duel, restored.full_duel, restored.full_duel.undone.size,
+  )
+}
+
+pub proof fn reads_back_from_json(saved: Saved) {
+  claim json.decode<Saved>(json.encode(saved)) == saved
+}
