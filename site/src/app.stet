@@ -66,7 +66,7 @@ view Playing() {
     if game.trial is some(trial) { <Lesson trial={trial}/> }
     <Banner/>
     <Controls/>
-    if game.ending is none and game.setup.seat != :neither { <Orders/> }
+    if game.ending is none and game.board_setup.seat != :neither { <Orders/> }
     <Tally/>
     <Thoughts/>
     <Chronicle/>

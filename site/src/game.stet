@@ -34,17 +34,17 @@ pub live trial = @session.attempt?.trial
 pub live draft = @session.draft
 pub live is_arranging = @draft is not none
 pub live is_trial_won = @session.trial_won() is not none
-pub live chosen_setup = @session.chosen
-pub live chosen_start = @session.start
+pub live full_duel_setup = @session.full.setup
+pub live full_duel_start = @session.full.start
 pub live start_from_here = @session.start_from_here()
 pub live has_unfinished_duel = @session.has_unfinished_duel()
-pub live setup = @session.setup()
+pub live board_setup = @session.board_setup()
 pub live current = @session.current()
 pub live now = @current.position
 pub live ending = @now.ending()
 pub live looming = threats.looming_win(@now)
-pub live is_persons_turn = @ending is none and plays(@setup.seat, @now.turn)
-pub live can_take_back = @current.can_take_back(@setup.seat)
+pub live is_persons_turn = @ending is none and plays(@board_setup.seat, @now.turn)
+pub live can_take_back = @current.can_take_back(@board_setup.seat)
 pub live can_redo = @current.can_redo()
 pub live is_paused = @session.is_paused()
 
@@ -125,14 +125,14 @@ fn finish_move() {
   @saved_passes.change(it => if not it.has(won) { it.push(won) })
 }
 
-pub fn begin(chosen: Setup, start: Start) {
-  @session = Session.of(chosen, start) else panic("a start that's refused isn't offered")
+pub fn begin(setup: Setup, start: Start) {
+  @session = Session.of(setup, start) else panic("a start that's refused isn't offered")
   save()
   start_afresh()
 }
 
-pub fn arrange(chosen: Setup, start: Start) {
-  @session.arrange(chosen, start)
+pub fn arrange(setup: Setup, start: Start) {
+  @session.arrange(setup, start)
   find_hint.stop()
 
   // The last move isn't played over again when its board comes back.
@@ -192,11 +192,11 @@ fn start_afresh() {
 // for.
 task play_for_computer {
   run while @ending is none and not @is_persons_turn and not @is_paused and not @is_arranging
-  restart on @current, @setup
+  restart on @current, @board_setup
 
   is_after_capture = @just_played is some(turn) and not turn.captives().is_empty()
   await sleep(if is_after_capture { pause_after_capture } else { pause })
-  verdict = await consult(@now, @setup.level)
+  verdict = await consult(@now, @board_setup.level)
   @last_verdict = verdict
   play_computers_move(verdict.move())
 }

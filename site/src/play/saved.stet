@@ -16,10 +16,10 @@ Setup is Json
 
 pub fn Session.to_saved(self) -> Saved {
   Saved {
-    setup: @chosen,
-    start: @start,
-    moves: @full_duel.turns.map(turn => turn.move),
-    undone: @full_duel.undone.map(turn => turn.move),
+    setup: @full.setup,
+    start: @full.start,
+    moves: @full.duel.turns.map(turn => turn.move),
+    undone: @full.duel.undone.map(turn => turn.move),
   }
 }
 
@@ -27,31 +27,31 @@ pub fn Session.to_saved(self) -> Saved {
 // if it begins with a person's move. A start that's refused gives a new duel in The Ring.
 pub fn Saved.restore(self) -> Session {
   spec is_allowed = @start.position() is not none
-  claim result.chosen == @setup and result.attempt is none and result.draft is none
-  claim if is_allowed { result.start == @start } else { result.is_fresh(@setup, Start {}) }
-  claim result.full_duel.replays(@moves)
-  claim if is_allowed and @moves.get(result.full_duel.turns.size) is some(next) {
-    not result.full_duel.position.allows(next)
+  claim result.full.setup == @setup and result.attempt is none and result.draft is none
+  claim if is_allowed { result.full.start == @start } else { result.is_fresh(@setup, Start {}) }
+  claim result.full.duel.replays(@moves)
+  claim if is_allowed and @moves.get(result.full.duel.turns.size) is some(next) {
+    not result.full.duel.position.allows(next)
   }
 
   claim if is_allowed
-      and result.full_duel.turns.size == @moves.size
-      and plays(@setup.seat, result.full_duel.position.turn) {
-    result.full_duel.recalls(@undone)
+      and result.full.duel.turns.size == @moves.size
+      and plays(@setup.seat, result.full.duel.position.turn) {
+    result.full.duel.recalls(@undone)
   } else {
-    not result.full_duel.can_redo()
+    not result.full.duel.can_redo()
   }
 
   claim never panics
 
   var restored = Session.of(@setup, @start) else return Session(@setup)
   for i, move in @moves {
-    invariant restored.full_duel.turns.size == i and restored.full_duel.replays(@moves)
-    invariant not restored.full_duel.can_redo() and restored.draft is none
+    invariant restored.full.duel.turns.size == i and restored.full.duel.replays(@moves)
+    invariant not restored.full.duel.can_redo() and restored.draft is none
 
     if not restored.play(move) { return restored }
   }
 
-  if plays(@setup.seat, restored.full_duel.position.turn) { restored.full_duel.recall(@undone) }
+  if plays(@setup.seat, restored.full.duel.position.turn) { restored.full.duel.recall(@undone) }
   restored
 }

@@ -12,74 +12,66 @@ import ./trials { Trial }
 part saved, proofs/session
 
 pub data Setup { seat: Seat = :monkey, level: Level = :easy }
+
+// All that belongs to the duel proper, and that has to wait for a trial or an arranging.
+pub data FullDuel { setup: Setup, start: Start, duel: Duel, is_paused: Bool = false }
 pub data Attempt { trial: Trial, duel: Duel }
 pub data Draft { setup: Setup, arrangement: Arrangement }
 
 pub type Session {
-  pub readonly chosen: Setup,
-  pub readonly start: Start,
-  pub readonly full_duel: Duel,
-  pub readonly is_duel_paused: Bool = false,
+  pub readonly full: FullDuel,
   pub readonly attempt: Attempt? = none,
   pub readonly draft: Draft? = none,
 }
   // The start wasn't refused, and the full duel began there.
-  claim @start.position() == @full_duel.position_after(0)
+  claim @full.start.position() == @full.duel.position_after(0)
   // While there's something to redo, it's a person's move.
-  claim @full_duel.waits_for(@chosen.seat)
+  claim @full.duel.waits_for(@full.setup.seat)
   claim if @attempt is some(attempt) { attempt.duel.waits_for(seat_in(attempt.trial)) }
   // Nothing that's done in a trial touches the duel that's waiting.
   claim every method {
-    if old @attempt is not none or @attempt is not none {
-      @chosen == old @chosen
-        and @start == old @start
-        and @full_duel == old @full_duel
-        and @is_duel_paused == old @is_duel_paused
-    }
+    if old @attempt is not none or @attempt is not none { @full == old @full }
   }
   // Nothing that's done while arranging touches the duel, the trial or what can be redone in them.
   claim every method {
     if old @draft is not none or @draft is not none {
-      @chosen == old @chosen
-        and @start == old @start
-        and @full_duel == old @full_duel
-        and @is_duel_paused == old @is_duel_paused
-        and @attempt == old @attempt
+      @full == old @full and @attempt == old @attempt
     }
   }
 
 // A duel in The Ring, with its own odds.
-pub fn Session.new(chosen: Setup) -> Session {
-  claim result.is_fresh(chosen, Start {})
+pub fn Session.new(setup: Setup) -> Session {
+  claim result.is_fresh(setup, Start {})
 
   prove Start {}.position() == opening
-  Session { chosen, start: Start {}, full_duel: Duel(opening) }
+  Session { full: FullDuel { setup, start: Start {}, duel: Duel(opening) } }
 }
 
 // This is none for a start that's refused.
-pub fn Session.of(chosen: Setup, take start: Start) -> Session? {
+pub fn Session.of(setup: Setup, take start: Start) -> Session? {
   claim (result is none) == (start.position() is none)
-  claim if result is some(begun) { begun.is_fresh(chosen, start) }
+  claim if result is some(begun) { begun.is_fresh(setup, start) }
 
   first = try start.position()
-  Session { chosen, start, full_duel: Duel(first) }
+  Session { full: FullDuel { setup, start, duel: Duel(first) } }
 }
 
-spec fn Session.is_fresh(self, chosen: Setup, start: Start) -> Bool {
-  @chosen == chosen
-    and @start == start
+spec fn Session.is_fresh(self, setup: Setup, start: Start) -> Bool {
+  @full.setup == setup
+    and @full.start == start
     and @attempt is none
     and @draft is none
-    and not @is_duel_paused
-    and @full_duel.turns.is_empty()
-    and not @full_duel.can_redo()
+    and not @full.is_paused
+    and @full.duel.turns.is_empty()
+    and not @full.duel.can_redo()
 }
 
-pub fn Session.current(self) -> Duel { @attempt?.duel else @full_duel }
+// The duel that's on the board, which is the trial's if there is one.
+pub fn Session.current(self) -> Duel { @attempt?.duel else @full.duel }
 
-// A trial is played against the best defense.
-pub fn Session.setup(self) -> Setup {
-  trial = @attempt?.trial else return @chosen
+// The players of what's on the board. A trial is played against the best defense.
+pub fn Session.board_setup(self) -> Setup {
+  trial = @attempt?.trial else return @full.setup
   Setup { seat: seat_in(trial), level: :hard }
 }
 
@@ -93,16 +85,16 @@ pub fn Session.trial_won(self) -> Trial? {
 }
 
 // Whether what's on the board is paused, which a trial never is.
-pub fn Session.is_paused(self) -> Bool { @is_duel_paused and @attempt is none }
+pub fn Session.is_paused(self) -> Bool { @full.is_paused and @attempt is none }
 
 pub fn Session.toggle_pause(edit self) {
-  if @attempt is none and @draft is none { @is_duel_paused = not @is_duel_paused }
+  if @attempt is none and @draft is none { @full.is_paused = not @full.is_paused }
 }
 
 // Whether a new duel would replace one that isn't over, and that a person has moves in.
 pub fn Session.has_unfinished_duel(self) -> Bool {
-  @full_duel.position.ending() is none
-    and (@full_duel.can_take_back(@chosen.seat) or @full_duel.can_redo())
+  @full.duel.position.ending() is none
+    and (@full.duel.can_take_back(@full.setup.seat) or @full.duel.can_redo())
 }
 
 // The position on the board, as the start of a new duel.
@@ -113,7 +105,7 @@ pub fn Session.start_from_here(self) -> Start? {
   // The new duel isn't refused, and has the same pieces, tally, side to move and allowed moves.
   claim if result is some(here) {
     every setup: Setup {
-      Session.of(setup, here)?.full_duel.position == shown.position
+      Session.of(setup, here)?.full.duel.position == shown.position
     }
   }
 
@@ -151,44 +143,44 @@ pub fn Session.stop_arranging(edit self) { @draft = none }
 pub fn Session.play(edit self, move: Move) -> Bool {
   claim result == (old @draft is none and (old @current()).position.allows(move))
   claim if result { @current().continues(old @current(), move) } else { identical(self, old self) }
-  claim @setup() == old @setup() and @attempt?.trial == (old @attempt)?.trial
+  claim @board_setup() == old @board_setup() and @attempt?.trial == (old @attempt)?.trial
   claim never panics
 
   if @draft is not none { return false }
-  if edit @attempt is some(attempt) { attempt.duel.play(move) } else { @full_duel.play(move) }
+  if edit @attempt is some(attempt) { attempt.duel.play(move) } else { @full.duel.play(move) }
 }
 
 pub fn Session.take_back(edit self) {
-  spec person = (old @setup()).seat
+  spec person = (old @board_setup()).seat
   claim if old @draft is none and (old @current()).can_take_back(person) {
     @current().undoes(old @current(), person)
   } else {
     identical(self, old self)
   }
 
-  claim @setup() == old @setup() and @attempt?.trial == (old @attempt)?.trial
+  claim @board_setup() == old @board_setup() and @attempt?.trial == (old @attempt)?.trial
   claim never panics
 
   if @draft is not none { return }
-  seat = @setup().seat
+  seat = @board_setup().seat
   if edit @attempt is some(attempt) {
     attempt.duel.take_back(seat)
   } else {
-    @full_duel.take_back(seat)
+    @full.duel.take_back(seat)
   }
 }
 
 pub fn Session.redo(edit self) {
   claim if old @draft is none and (old @current()).can_redo() {
-    (old @current()).undoes(@current(), @setup().seat)
+    (old @current()).undoes(@current(), @board_setup().seat)
   } else {
     identical(self, old self)
   }
 
-  claim @setup() == old @setup() and @attempt?.trial == (old @attempt)?.trial
+  claim @board_setup() == old @board_setup() and @attempt?.trial == (old @attempt)?.trial
   claim never panics
 
   if @draft is not none { return }
-  seat = @setup().seat
-  if edit @attempt is some(attempt) { attempt.duel.redo(seat) } else { @full_duel.redo(seat) }
+  seat = @board_setup().seat
+  if edit @attempt is some(attempt) { attempt.duel.redo(seat) } else { @full.duel.redo(seat) }
 }

@@ -101,11 +101,11 @@ test "moves, Undo, Redo, trials, arranging and reloads in any order agree with a
     expect shown.turns.map(turn => turn.before) + [shown.position] == story.positions
     expect shown.can_take_back(story.seat) == (story.undone() is not none)
     expect shown.can_redo() == not story.before_undos.is_empty()
-    expect session.start == start
+    expect session.full.start == start
     can_carry_on = story.positions.size > 1 and story.now().ending() is none
     expect session.start_from_here()?.position()
       == if can_carry_on { some(story.now()) } else { none }
-    expect session.setup()
+    expect session.board_setup()
       == Setup { seat: story.seat, level: if stories.size > 1 { :hard } else { setup.level } }
   }
 }

@@ -20,8 +20,9 @@ fn headline() -> Text {
   turn = game.now.turn
   if game.ending is some(ending) { return "{side_name(ending.winner())} wins" }
   if game.is_paused { return "Paused" }
-  if not game.is_persons_turn { return "{game.setup.level.player(turn)} is thinking…" }
-  if game.setup.seat == :both { "{side_name(turn)} to move" } else { "Your move" }
+  if not game.is_persons_turn { return "{game.board_setup.level.player(turn)} is thinking…" }
+
+  if game.board_setup.seat == :both { "{side_name(turn)} to move" } else { "Your move" }
 }
 
 fn news() -> Text {

@@ -4,7 +4,7 @@ import ../game
 
 pub view Controls() {
   <div class="row">
-    if game.setup.seat != :neither {
+    if game.board_setup.seat != :neither {
       <button
         data-tip="Take back your last move"
         data-tip-keys="U"
@@ -41,7 +41,7 @@ pub view Controls() {
 
 view Onward() {
   match game.trial {
-    none => <button class="primary" on.click={game.begin(game.setup, game.chosen_start)}>
+    none => <button class="primary" on.click={game.begin(game.board_setup, game.full_duel_start)}>
       "Play again"
     </button>
     some(trial) if not game.is_trial_won => <button

@@ -12,8 +12,8 @@ import ./miniature { Miniature }
 import ./odds { OddsFields }
 
 pub view NewDuel(on.close) {
-  var setup = game.chosen_setup
-  var start = game.chosen_start
+  var setup = game.full_duel_setup
+  var start = game.full_duel_start
 
   fn begin() {
     game.begin(@setup, @start)
@@ -96,8 +96,8 @@ fn formations_on_offer() -> List<Choice> {
   var starts = copy standard
   if game.own_start is some(own) { starts.push(own) }
   var choices = starts.map(start => Choice { name: formation_label(start.formation), start })
-  if not starts.any(start => start.formation == game.chosen_start.formation) {
-    choices.push(Choice { name: "This duel's", start: game.chosen_start })
+  if not starts.any(start => start.formation == game.full_duel_start.formation) {
+    choices.push(Choice { name: "This duel's", start: game.full_duel_start })
   }
 
   if game.start_from_here is some(here) { choices.push(Choice { name: "From here", start: here }) }

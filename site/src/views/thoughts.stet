@@ -7,7 +7,7 @@ pub view Thoughts() {
   if game.last_verdict is some(verdict) {
     side = if verdict is :of_monkey(_) { Side.monkey } else { Side.heaven }
     <section class="thoughts">
-      <h2>"What {game.setup.level.player(side)} saw"</h2>
+      <h2>"What {game.board_setup.level.player(side)} saw"</h2>
       <p>{words.explain(verdict)}</p>
     </section>
   }

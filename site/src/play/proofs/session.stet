@@ -3,7 +3,7 @@ part of session
 
 // Undo and then Redo gives back exactly the same duel or trial, with its whole history.
 pub proof fn redo_reverses_undo(session: Session) {
-  require session.current().can_take_back(session.setup().seat)
+  require session.current().can_take_back(session.board_setup().seat)
   claim redone(taken_back(session)) == session
 
   spec earlier = taken_back(session)
@@ -13,7 +13,7 @@ pub proof fn redo_reverses_undo(session: Session) {
       earlier.current(),
       session.current(),
       again.current(),
-      session.setup().seat,
+      session.board_setup().seat,
     )
   }
 }
@@ -33,17 +33,17 @@ fn redone(take session: Session) -> Session {
 // all that can be redone.
 pub proof fn saving_loses_nothing(session: Session) {
   spec restored = session.to_saved().restore()
-  claim restored.chosen == session.chosen and restored.full_duel == session.full_duel
-  claim restored.start == session.start
+  claim restored.full.setup == session.full.setup and restored.full.duel == session.full.duel
+  claim restored.full.start == session.full.start
 
   duel.same_moves_tell_the_same_story(
-    session.full_duel,
-    restored.full_duel,
+    session.full.duel,
+    restored.full.duel,
     session.to_saved().moves,
-    restored.full_duel.turns.size,
+    restored.full.duel.turns.size,
   )
   duel.same_moves_are_redone_alike(
-    session.full_duel, restored.full_duel, restored.full_duel.undone.size,
+    session.full.duel, restored.full.duel, restored.full.duel.undone.size,
   )
 }
 
