@@ -1,9 +1,9 @@
 // The duel that's on the page, and the move that's being put together.
-import storage
-import ./play/arrangement { Arrangement, Change }
+import ./game/saves { Author }
+import ./play/arrangement { Change }
 import ./play/duel { Turn, plays }
 import ./play/offers
-import ./play/session { Saved, Session, Setup }
+import ./play/session { Session, Setup }
 import ./play/trials { Trial }
 import ./rules/hex { Cell }
 import ./rules/moves { Move }
@@ -17,18 +17,7 @@ import ./thinker
 const pause = 700ms
 const pause_after_capture = 1800ms
 
-live saved_duel = storage.slot("duel", Saved {})
-live saved_own = storage.slot<Arrangement?>("own", none)
-live saved_passes = storage.slot("passed", List<Trial>())
-
-// Each tab plays its own duel, and the one that a person changed last comes back after a reload.
-var session = @saved_duel.value.restore()
-
-// What this tab read, with any damage, or last tried to save. Any other save is another tab's.
-var last_save = @saved_duel.value
-
-pub live own_start = @saved_own.value?.start()
-pub live passed = @saved_passes.value
+var session = saves.restore_duel()
 
 pub live trial = @session.attempt?.trial
 pub live draft = @session.draft
@@ -96,38 +85,28 @@ pub fn set_portion(amount: Int?) {
 }
 
 pub fn play(move: Move) {
-  if not @session.play(move) { return }
-  save()
-  finish_move()
+  if @session.play(move) { finish_move(:person) }
 }
 
-// Nobody may be looking at this tab, so the computer's move is only saved over the duel that it
-// continues, and never over one that another tab has saved since.
 fn play_computers_move(move: Move) {
   if not @session.play(move) {
     panic("the computer's move is for the board that's on the page")
   }
 
-  if @trial is none {
-    (before, after) = (@last_save, @session.to_saved())
-    @saved_duel.change(it => if it == before { it = after })
-    @last_save = after
-  }
-
-  finish_move()
+  finish_move(:computer)
 }
 
-fn finish_move() {
+fn finish_move(author: Author) {
+  saves.keep_duel(@session, author)
+  if @session.trial_won() is some(won) { saves.keep_pass(won) }
   find_hint.stop()
   @just_played = @current.turns.last()
   pick(none)
-  won = @session.trial_won() else return
-  @saved_passes.change(it => if not it.has(won) { it.push(won) })
 }
 
 pub fn begin(setup: Setup, start: Start) {
   @session = Session.of(setup, start) else panic("a start that's refused isn't offered")
-  save()
+  saves.keep_duel(@session, :person)
   start_afresh()
 }
 
@@ -145,7 +124,7 @@ pub fn stop_arranging() { @session.stop_arranging() }
 pub fn begin_arranged() {
   finished = @draft else return
   start = finished.arrangement.start() else return
-  @saved_own.set(finished.arrangement)
+  saves.keep_own(finished.arrangement)
   begin(finished.setup, start)
 }
 
@@ -162,24 +141,18 @@ pub fn leave_trial() {
 pub fn take_back() {
   if not @can_take_back { return }
   @session.take_back()
-  save()
+  saves.keep_duel(@session, :person)
   start_afresh()
 }
 
 pub fn redo() {
   if not @can_redo { return }
   @session.redo()
-  save()
+  saves.keep_duel(@session, :person)
   start_afresh()
 }
 
 pub fn toggle_pause() { @session.toggle_pause() }
-
-fn save() {
-  if @trial is not none { return }
-  @last_save = @session.to_saved()
-  @saved_duel.set(@last_save)
-}
 
 fn start_afresh() {
   find_hint.stop()

@@ -4,8 +4,9 @@ import test_tabs { BrowserTab, css }
 import ./rules/board { Board }
 import ./rules/hex
 
-// What `guards` gives for The Ring and The Pincer.
+// What `guards` gives for the formations. The Pincer's are The Ring's.
 pub const ring_guards = "c3 c4 c5 d3 d6 e3 e7 f3 f6 g3 g4 g5"
+pub const watchtower_guards = "b1 b6 c4 d3 d6 e2 e8 f3 f6 g4 h1 h6"
 
 pub fn banner(tab: BrowserTab) -> Text { tab.texts(css(".banner h2, .banner p")).join(": ") }
 pub fn figures(tab: BrowserTab) -> List<Text> { tab.texts(css(".figure")) }

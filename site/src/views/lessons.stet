@@ -2,6 +2,7 @@
 import icons { Icon }
 import widgets/dialog
 import ../game
+import ../game/saves
 import ../play/trials { Trial }
 
 pub view TrialList(on.close) {
@@ -20,7 +21,7 @@ pub view TrialList(on.close) {
         <button class="plain" on.click={begin(trial)}>
           <span class="numeral {trial.start().turn.name}">"{Int(trial) + 1}"</span>
           <span class="title">{trial.title}</span>
-          if game.passed.has(trial) {
+          if saves.passed.has(trial) {
             <span class="passed"><Icon name={icons.check}/>"Passed"</span>
           }
         </button>

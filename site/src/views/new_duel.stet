@@ -3,6 +3,7 @@
 import icons { Icon }
 import widgets/dialog
 import ../game
+import ../game/saves
 import ../play/duel { Seat, plays }
 import ../play/session { Setup }
 import ../rules/start { Formation, Start, standard }
@@ -94,7 +95,7 @@ data Choice { key name: Text, start: Start }
 
 fn formations_on_offer() -> List<Choice> {
   var starts = copy standard
-  if game.own_start is some(own) { starts.push(own) }
+  if saves.own_start is some(own) { starts.push(own) }
   var choices = starts.map(start => Choice { name: formation_label(start.formation), start })
   if not starts.any(start => start.formation == game.full_duel_start.formation) {
     choices.push(Choice { name: "This duel's", start: game.full_duel_start })

@@ -2,6 +2,7 @@ import test_tabs { BrowserTab, becomes_true, css, open_tab, wait }
 import ../acting { arrange, click_all, click_cells, open_duel, open_trial, put }
 import ../reading {
   banner, bodies, bottom, chosen, figures, guards, markers, moves_made, ring_guards, story,
+  watchtower_guards,
 }
 
 with test_tabs
@@ -58,8 +59,6 @@ test "it goes by this tab's duel, and not by a trial or another tab's" {
   expect warns(tab)
 }
 
-const watchtowers = "b1 b6 c4 d3 d6 e2 e8 f3 f6 g4 h1 h6"
-
 test "Heaven opens The Pincer, and Undo and Redo keep to that start across reloads" {
   tab = open_tab("/")
   click_all(tab, ["New duel", "Play with a friend", "The Pincer", "Begin"])
@@ -82,7 +81,8 @@ test "the odds are played by, kept by Play again and a reload, and reset by a fo
   tab.type("Incense", "2")
   tab.click("Begin")
   for _ in 0..2 {
-    expect (bodies(tab), guards(tab), figures(tab)[2]) == ("i3=12", watchtowers, "2 moves left")
+    expect (bodies(tab), guards(tab), figures(tab)[2])
+      == ("i3=12", watchtower_guards, "2 moves left")
     expect banner(tab).ends_with("The Monkey King needs one body of 8 among the peaches.")
     click_cells(tab, "h3")
     expect tab.is_visible("Heaven to move")
@@ -150,15 +150,6 @@ test "a duel can be watched to its end from each new formation" {
   tab = open_tab("/")
   click_all(tab, ["New duel", "Watch", each("The Pincer", "The Watchtowers"), "Begin"])
   expect becomes_true(60s, () => tab.has_text(css(".banner h2"), "wins"))
-}
-
-test "a computer's move in one tab isn't saved over a duel that only differs in its start" {
-  watched = open_duel(seat: "Watch")
-  tab = open_tab("/")
-  click_all(tab, ["New duel", "Watch", "The Watchtowers", "Begin", "Pause"])
-  wait(2s)
-  tab.reload()
-  expect moves_made(watched) > 0 and moves_made(tab) == 0 and guards(tab) == watchtowers
 }
 
 // The formations that the open dialog offers after the standard three.
