@@ -1,4 +1,5 @@
 // The duel that's on the page, and the move that's being put together.
+import ./game/computer
 import ./game/saves { Author }
 import ./play/arrangement { Change }
 import ./play/duel { Turn, plays }
@@ -7,15 +8,9 @@ import ./play/session { Session, Setup }
 import ./play/trials { Trial }
 import ./rules/hex { Cell }
 import ./rules/moves { Move }
-import ./rules/position { Position }
 import ./rules/start { Start }
 import ./rules/threats
-import ./search/rival { Level, Verdict }
 import ./thinker
-
-// The computer waits this long before it thinks, so that the last move can be seen.
-const pause = 700ms
-const pause_after_capture = 1800ms
 
 var session = saves.restore_duel()
 
@@ -33,13 +28,13 @@ pub live now = @current.position
 pub live ending = @now.ending()
 pub live looming = threats.looming_win(@now)
 pub live is_persons_turn = @ending is none and plays(@board_setup.seat, @now.turn)
+pub live is_computers_turn = @ending is none and not @is_persons_turn
 pub live can_take_back = @current.can_take_back(@board_setup.seat)
 pub live can_redo = @current.can_redo()
 pub live is_paused = @session.is_paused()
 
 // This is none unless the board got as it is by a move, so that nothing else is animated.
 pub var just_played: Turn? = none
-pub var last_verdict: Verdict? = none
 
 var clicked: Cell? = none
 pub var hint: Move? = none
@@ -88,7 +83,7 @@ pub fn play(move: Move) {
   if @session.play(move) { finish_move(:person) }
 }
 
-fn play_computers_move(move: Move) {
+pub fn play_computers_move(move: Move) {
   if not @session.play(move) {
     panic("the computer's move is for the board that's on the page")
   }
@@ -157,38 +152,16 @@ pub fn toggle_pause() { @session.toggle_pause() }
 fn start_afresh() {
   find_hint.stop()
   @just_played = none
-  @last_verdict = none
+  computer.forget_verdict()
   pick(none)
-}
-
-// This starts over whenever the duel changes, so a move is never made on a board it wasn't meant
-// for.
-task play_for_computer {
-  run while @ending is none and not @is_persons_turn and not @is_paused and not @is_arranging
-  restart on @current, @board_setup
-
-  is_after_capture = @just_played is some(turn) and not turn.captives().is_empty()
-  await sleep(if is_after_capture { pause_after_capture } else { pause })
-  verdict = await consult(@now, @board_setup.level)
-  @last_verdict = verdict
-  play_computers_move(verdict.move())
 }
 
 pub action find_hint() {
   skip if running
 
   if not @is_persons_turn { return }
-  move = (await consult(@now, :hard)).move()
+  move = (await thinker.consult(@now, :hard)).move()
   @clicked = move.from
   @portion = if move.kind is :split(part) { part } else { none }
   @hint = move
-}
-
-fn consult(take position: Position, level: Level) -> Verdict {
-  seed = Random.below(1_000_000)
-  answer = await thinker.in_worker(position, level, seed)
-
-  // If no worker can be started, it's better to hold up the page than to abandon the duel.
-  verdict = answer else rival.think(position, level, seed)
-  verdict else panic("a duel that isn't over has a move")
 }

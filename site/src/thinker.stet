@@ -16,8 +16,18 @@ pub AnyBrowser is Device {
   fn may_have_workers(self) -> Bool { true }
 }
 
+// What a player of this level would do, in a duel that isn't over.
+pub fn consult(take position: Position, level: Level) -> Verdict {
+  seed = Random.below(1_000_000)
+  answer = await in_worker(position, level, seed)
+
+  // If no worker can be started, it's better to hold up the page than to abandon the duel.
+  verdict = answer else rival.think(position, level, seed)
+  verdict else panic("a duel that isn't over has a move")
+}
+
 // What `rival.think` gave, or none if no worker could be started.
-pub fn in_worker(take position: Position, level: Level, seed: Int) -> Verdict?? {
+fn in_worker(take position: Position, level: Level, seed: Int) -> Verdict?? {
   if not Device.may_have_workers() { return none }
   await worker.run(() => rival.think(position, level, seed))
 }

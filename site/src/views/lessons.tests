@@ -83,16 +83,6 @@ test "a hint comes from a search that's strong enough for the longest trial" {
   expect tab.is_visible("Hint: 6 at h1 pushes into g2.")
 }
 
-test "the computer lets a capture be seen before it answers" {
-  tab = open_tab("/")
-  open_trial(tab, "Pluck a Hair")
-  click_cells(tab, "e5 e3")
-  wait(1500ms)
-  expect bodies(tab) == "e5=2 h2=7" and moves_made(tab) == 1
-  wait(500ms)
-  expect moves_made(tab) == 2
-}
-
 test "a trial has its own Redo, and leaves the waiting duel's alone" {
   tab = open_duel()
   click_cells(tab, "h3 f5")

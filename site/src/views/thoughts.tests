@@ -29,6 +29,19 @@ test "Heaven says when no march would have let the doubles win" {
     == "What Mighty Spirit saw: He weighed 30 positions, line by line. No march would have let the doubles win next turn."
 }
 
+test "Heaven says how many marches would have opened a winning merge, and makes none of them" {
+  tab = open_tab("/")
+  click_cells(tab, "h3 f5")
+  wait(2s)
+
+  // The body at h3 blocks two of the ring's 30 marches. Of the rest, g4 to h4 opens his view.
+  expect tab.has_text(
+    css(".thoughts"),
+    "28 positions, line by line. Of his 28 marches, 1 would have let the doubles win",
+  )
+  expect tab.count(css(".decisive")) == 0
+}
+
 test "Heaven says when no march could stop the doubles" {
   tab = open_tab("/")
   open_trial(tab, "Pluck a Hair")
