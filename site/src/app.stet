@@ -2,6 +2,8 @@ import icons { Icon }
 import widgets/shortcuts { Command }
 import widgets/tooltips
 import ./game
+import ./game/hint
+import ./game/picking
 import ./music
 import ./scrolling
 import ./thinker { AnyBrowser, Device }
@@ -39,8 +41,8 @@ fn press(event: KeyEvent) {
   match shortcut {
     :undo => game.take_back()
     :redo => game.redo()
-    :hint => game.find_hint()
-    :put_down => game.pick(none)
+    :hint => hint.find()
+    :put_down => picking.put_down()
   }
 }
 

@@ -1,16 +1,16 @@
-// The duel that's on the page, and the move that's being put together.
+// The duel or trial that's on the page, and all that changes it. The saves, the move that's being
+// put together, the hint and the computer's turn are in game/.
 import ./game/computer
+import ./game/hint
+import ./game/picking
 import ./game/saves { Author }
 import ./play/arrangement { Change }
 import ./play/duel { Turn, plays }
-import ./play/offers
 import ./play/session { Session, Setup }
 import ./play/trials { Trial }
-import ./rules/hex { Cell }
 import ./rules/moves { Move }
 import ./rules/start { Start }
 import ./rules/threats
-import ./thinker
 
 var session = saves.restore_duel()
 
@@ -36,49 +36,6 @@ pub live is_paused = @session.is_paused()
 // This is none unless the board got as it is by a move, so that nothing else is animated.
 pub var just_played: Turn? = none
 
-var clicked: Cell? = none
-pub var hint: Move? = none
-
-// How much to split off. If it's none, a move sends the most that can get there.
-pub var portion: Int? = none
-
-pub live movable = movable_pieces()
-
-// A lone body needs no click to be picked.
-pub live picked = if @movable.size == 1 { @movable.first() } else { @clicked }
-pub live offered = if @picked is some(cell) { offers.for_piece(@now, cell, @portion) } else { [] }
-
-fn movable_pieces() -> List<Cell> {
-  if not @is_persons_turn { return [] }
-  if @now.turn == :monkey { @now.board.bodies() } else { @now.board.guards() }
-}
-
-// Clicking another double picks it. Merging has its own buttons, so it can't happen by a slip.
-pub fn click(cell: Cell) {
-  if @movable.has(cell) {
-    pick(if @clicked == cell { none } else { cell })
-  } else if @offered.first_where(offer => offer.move.to == cell)?.move is some(move) {
-    play(move)
-  } else {
-    pick(none)
-  }
-}
-
-// A hint that's on its way would overrule this choice, so it's dropped. If no piece is up, then
-// putting it down chooses nothing.
-pub fn pick(cell: Cell?) {
-  if cell is not none or @picked is not none { find_hint.stop() }
-  @clicked = cell
-  @portion = none
-  @hint = none
-}
-
-pub fn set_portion(amount: Int?) {
-  find_hint.stop()
-  @portion = amount
-  @hint = none
-}
-
 pub fn play(move: Move) {
   if @session.play(move) { finish_move(:person) }
 }
@@ -94,20 +51,19 @@ pub fn play_computers_move(move: Move) {
 fn finish_move(author: Author) {
   saves.keep_duel(@session, author)
   if @session.trial_won() is some(won) { saves.keep_pass(won) }
-  find_hint.stop()
   @just_played = @current.turns.last()
-  pick(none)
+  picking.clear()
 }
 
 pub fn begin(setup: Setup, start: Start) {
   @session = Session.of(setup, start) else panic("a start that's refused isn't offered")
   saves.keep_duel(@session, :person)
-  start_afresh()
+  forget_last_board()
 }
 
 pub fn arrange(setup: Setup, start: Start) {
   @session.arrange(setup, start)
-  find_hint.stop()
+  hint.drop()
 
   // The last move isn't played over again when its board comes back.
   @just_played = none
@@ -125,43 +81,33 @@ pub fn begin_arranged() {
 
 pub fn begin_trial(trial: Trial) {
   @session.begin_trial(trial)
-  start_afresh()
+  forget_last_board()
 }
 
 pub fn leave_trial() {
   @session.leave_trial()
-  start_afresh()
+  forget_last_board()
 }
 
 pub fn take_back() {
   if not @can_take_back { return }
   @session.take_back()
   saves.keep_duel(@session, :person)
-  start_afresh()
+  forget_last_board()
 }
 
 pub fn redo() {
   if not @can_redo { return }
   @session.redo()
   saves.keep_duel(@session, :person)
-  start_afresh()
+  forget_last_board()
 }
 
 pub fn toggle_pause() { @session.toggle_pause() }
 
-fn start_afresh() {
-  find_hint.stop()
+// The board has changed without a move, so what was shown or chosen on the last one is out of date.
+fn forget_last_board() {
   @just_played = none
   computer.forget_verdict()
-  pick(none)
-}
-
-pub action find_hint() {
-  skip if running
-
-  if not @is_persons_turn { return }
-  move = (await thinker.consult(@now, :hard)).move()
-  @clicked = move.from
-  @portion = if move.kind is :split(part) { part } else { none }
-  @hint = move
+  picking.clear()
 }

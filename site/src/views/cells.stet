@@ -1,5 +1,6 @@
 // The top layer of the board: a button over each cell, and the moves on offer.
 import ../game
+import ../game/picking
 import ../play/offers { Offer }
 import ../play/words
 import ../rules/hex { Cell }
@@ -11,22 +12,22 @@ var cursor: Cell = opening.board.bodies()[0]
 
 pub view Cells() {
   for cell in hex.cells { <CellButton cell={cell}/> }
-  for offer in game.offered key offer.move.to {
+  for offer in picking.offered key offer.move.to {
     if offer.is_union() { <UnionTag offer={offer}/> }
   }
 }
 
 view CellButton(cell: Cell) {
-  live offer = game.offered.first_where(it => it.move.to == cell and not it.is_union())
+  live offer = picking.offered.first_where(it => it.move.to == cell and not it.is_union())
   live advice = @offer.map(it => words.advise(game.now.board, it))
 
   <Target
     cell={cell}
-    is_usable={@offer is not none or game.movable.has(cell)}
+    is_usable={@offer is not none or picking.movable.has(cell)}
     aria-label={@advice else words.contents(game.now.board.pieces[cell], cell)}
-    aria-pressed={game.picked == cell}
+    aria-pressed={picking.picked == cell}
     data-tip={@advice}
-    on.choose={game.click(cell)}
+    on.choose={picking.click(cell)}
   >
     if @offer is some(offer) { <Marker offer={offer}/> }
   </Target>

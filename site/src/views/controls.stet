@@ -1,6 +1,7 @@
 // The buttons that act on the duel as a whole.
 import icons { Icon }
 import ../game
+import ../game/hint
 
 pub view Controls() {
   <div class="row">
@@ -25,8 +26,8 @@ pub view Controls() {
         data-tip="Ask for a good move"
         data-tip-keys="H"
         disabled={not game.is_persons_turn}
-        aria-busy={game.find_hint.running}
-        on.click={game.find_hint()}
+        aria-busy={hint.find.running}
+        on.click={hint.find()}
       >
         <Icon name={icons.lightbulb}/>"Hint"
       </button>

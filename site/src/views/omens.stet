@@ -1,5 +1,6 @@
 // Marks under the pieces that help in reading the board: who sees whom, and who's in danger.
 import ../game
+import ../game/picking
 import ../rules/hex { Cell }
 import ../rules/moves { Move }
 import ../rules/threats
@@ -16,10 +17,10 @@ pub view Omens() {
     for cell in threats.exposed(game.now) {
       <polygon class="peril" transform={place(cell)} points={hexagon}/>
     }
-    if game.picked is some(cell) {
+    if picking.picked is some(cell) {
       <polygon class="halo" transform={place(cell)} points={hexagon}/>
     }
-    if game.hint is some(move) {
+    if picking.hinted is some(move) {
       <polygon class="hint" transform={place(move.to)} points={hexagon}/>
     }
     for cell in @board.bodies() {

@@ -1,13 +1,14 @@
 // The controls for the piece that's picked: how much to send, and whom to merge with.
 import icons { Icon }
 import ../game
+import ../game/picking
 import ../play/offers { Offer }
 import ../play/words
 import ../rules/hex
 
 pub view Orders() {
-  live strength = if game.picked is some(cell) { game.now.board.strength(cell) } else { 0 }
-  live unions = game.offered.filter(offer => offer.is_union())
+  live strength = if picking.picked is some(cell) { game.now.board.strength(cell) } else { 0 }
+  live unions = picking.offered.filter(offer => offer.is_union())
 
   <section class="orders" aria-label="Orders">
     <p>{prompt(@strength)}</p>
@@ -36,8 +37,8 @@ view Portions(strength: Int) {
   <div class="portions" role="group" aria-label="Strength to send">
     <button
       class="plain most"
-      aria-pressed={game.portion is none}
-      on.click={game.set_portion(none)}
+      aria-pressed={picking.portion is none}
+      on.click={picking.set_portion(none)}
     >
       "Most"
     </button>
@@ -45,8 +46,8 @@ view Portions(strength: Int) {
       <button
         class="plain"
         aria-label="Send {amount}"
-        aria-pressed={game.portion == amount}
-        on.click={game.set_portion(amount)}
+        aria-pressed={picking.portion == amount}
+        on.click={picking.set_portion(amount)}
       >
         "{amount}"
       </button>
@@ -56,8 +57,8 @@ view Portions(strength: Int) {
 
 fn prompt(strength: Int) -> Text {
   if not game.is_persons_turn { return "" }
-  if game.hint is some(move) { return "Hint: {words.describe(game.now.board, move)}." }
-  if game.picked is none {
+  if picking.hinted is some(move) { return "Hint: {words.describe(game.now.board, move)}." }
+  if picking.picked is none {
     return if game.now.turn == :monkey {
       "Pick a monkey to move, split or merge."
     } else {
@@ -65,8 +66,8 @@ fn prompt(strength: Int) -> Text {
     }
   }
 
-  if game.offered.is_empty() { return "There's nowhere for that to go." }
-  if game.portion is some(amount) {
+  if picking.offered.is_empty() { return "There's nowhere for that to go." }
+  if picking.portion is some(amount) {
     return "Pick a cell for a double of {amount}. That leaves {strength - amount}."
   }
 

@@ -1,5 +1,6 @@
 // The board's picture, layer by layer.
 import ../game
+import ../game/picking
 import ./cells { Cells }
 import ./finale { Finale }
 import ./names { Names }
@@ -15,7 +16,7 @@ pub view Stage() {
       key={game.current.turns.size}
       pieces={game.now.board.pieces}
       just_played={game.just_played}
-      offered={game.offered}
+      offered={picking.offered}
     />
     <Names pieces={game.now.board.pieces}/>
     <Cells/>
