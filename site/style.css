@@ -14,6 +14,15 @@
   --alarm: #ff7361;
   --paper: #fbf1dc;
   --faint: #aab7d8;
+
+  /* The board's own colors, wherever it's drawn. */
+  --terrace: #101b3d;
+  --tile: #2c4481;
+  --garden: #23765f;
+  --peril: #e8402fb0;
+
+  --pill-height: 2.2rem;
+  --pill-gap: 0.3rem;
 }
 
 /* The browser mustn't shift the page either, to follow text that has moved or to fit a scrollbar. */
@@ -26,15 +35,16 @@ body {
 }
 
 .page {
-  --background: #0d1630;
-  --foreground: #fbf1dc;
-  --card: #16234a;
-  --popover: #16234a;
+  /* These are the names that Stet's look goes by. */
+  --background: var(--night);
+  --foreground: var(--paper);
+  --card: var(--panel);
+  --popover: var(--panel);
   --muted: #1d2d5c;
-  --muted-foreground: #aab7d8;
+  --muted-foreground: var(--faint);
   --accent: #263b74;
   --secondary: #2f4585;
-  --border: #31447a;
+  --border: var(--rule);
 
   display: grid;
   grid-template: auto 1fr / minmax(0, 1fr);
@@ -59,6 +69,39 @@ main {
 
 .sidebar { display: flex; flex-direction: column; gap: 0.8rem; align-self: stretch }
 .sidebar section > h2 { margin: 0 0 0.2rem; color: var(--gold); font-size: 1.05rem }
+
+/* A button for one of a few choices: the players, the level, the formation or who opens. */
+.plain.option {
+  border: 1px solid var(--rule);
+  border-radius: 0.7rem;
+  font-weight: 600;
+  text-align: center;
+  white-space: normal;
+}
+
+.option[aria-pressed="true"] { border-color: var(--gold); background: #f6c45322 }
+
+/* A round button: a strength to send, or a tool for arranging. */
+.pill { min-height: var(--pill-height); border-radius: calc(var(--pill-height) / 2); font-weight: 600 }
+.plain.pill { border: 1px solid var(--rule) }
+.pill[aria-pressed="true"] { color: var(--night); background: var(--gold) }
+
+@media (hover: hover) {
+  .plain.pill:hover { border-color: var(--gold) }
+}
+
+/* A list of figures between two lines: the duel's tally, or the counts while arranging. */
+.readout {
+  display: grid;
+  grid-template-columns: 1fr;
+  margin: 0;
+  padding-block: 0.8rem;
+  border-block: 1px solid var(--rule);
+}
+
+.readout dt { color: var(--faint); font-weight: 400 }
+.readout dd { margin: 0 }
+.figure { font-weight: 600; font-variant-numeric: tabular-nums }
 
 /* A cell's tooltip lies over its neighbors, and mustn't take their clicks. */
 .tip { pointer-events: none }

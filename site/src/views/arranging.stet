@@ -81,18 +81,23 @@ pub view Arranging(draft: Draft) {
 
 view Tools(edit tool: Piece) {
   <div class="tools" role="group" aria-label="Tools">
-    <button class="plain wide" autofocus aria-pressed={@tool is :guard} on.click={@tool = :guard}>
+    <button
+      class="plain pill wide"
+      autofocus
+      aria-pressed={@tool is :guard}
+      on.click={@tool = :guard}
+    >
       <Icon name={icons.shield}/>"Guard"
     </button>
-    <button class="plain wide" aria-pressed={@tool is :empty} on.click={@tool = :empty}>
+    <button class="plain pill wide" aria-pressed={@tool is :empty} on.click={@tool = :empty}>
       <Icon name={icons.eraser}/>"Erase"
     </button>
-    <button class="ghost wide" on.click={game.rearrange(:clear)}>
+    <button class="ghost pill wide" on.click={game.rearrange(:clear)}>
       <Icon name={icons.trash_2}/>"Clear"
     </button>
     for strength in 1..=total_strength {
       <button
-        class="plain"
+        class="plain pill"
         aria-label="Body of {strength}"
         aria-pressed={@tool == :body(strength)}
         on.click={@tool = :body(strength)}
@@ -104,7 +109,7 @@ view Tools(edit tool: Piece) {
 }
 
 view Counts(pieces: Layout) {
-  <dl class="counts">
+  <dl class="readout counts">
     <div><dt>"Guards placed"</dt><dd class="figure">"{count_guards(pieces)}"</dd></div>
     <div><dt>"Strength placed"</dt><dd class="figure">"{count_strength(pieces)}"</dd></div>
   </dl>

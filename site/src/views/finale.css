@@ -1,5 +1,5 @@
 .finale { pointer-events: none }
-.veil { fill: #101b3d; stroke: #101b3d; stroke-width: 29; stroke-linejoin: round; opacity: 0.65 }
+.veil { fill: var(--terrace); stroke: var(--terrace); stroke-width: 29; stroke-linejoin: round; opacity: 0.65 }
 .net { stroke: #cfe4ff77; stroke-width: 1.5; filter: drop-shadow(0 0 4px var(--frost)) }
 
 @media (prefers-reduced-motion: no-preference) {

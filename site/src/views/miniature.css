@@ -1,6 +1,6 @@
 svg { width: 100%; max-width: 7rem; height: auto; overflow: visible }
-polygon { fill: #2c4481 }
-.garden { fill: #23765f }
+polygon { fill: var(--tile) }
+.garden { fill: var(--garden) }
 .post { fill: var(--frost) }
 .double { fill: var(--gold) }
 text { fill: var(--night); font-size: 66px; font-weight: 700; text-anchor: middle }

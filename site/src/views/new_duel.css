@@ -55,14 +55,8 @@ form { --apart: 1.25rem; display: flex; flex-direction: column; gap: var(--apart
   justify-items: center;
   gap: 0.15rem;
   padding: 0.6rem 0.4rem;
-  border: 1px solid var(--rule);
-  border-radius: 0.7rem;
-  font-weight: 600;
-  text-align: center;
-  white-space: normal;
 }
 
-.options button[aria-pressed="true"] { border-color: var(--gold); background: #f6c45322 }
 .formations button { padding-inline: 0.2rem; font-size: clamp(0.75rem, 3.4vw, 1em); line-height: 1.25 }
 
 .seats button { align-content: center; padding-inline: 0 }

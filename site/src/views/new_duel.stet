@@ -61,7 +61,7 @@ view Players(edit setup: Setup) {
     for choice in Seat.all {
       <button
         type="button"
-        class="plain"
+        class="plain option"
         aria-pressed={@setup.seat == choice}
         on.click={@setup.seat = choice}
       >
@@ -77,7 +77,7 @@ view Players(edit setup: Setup) {
     for choice in Level.all {
       <button
         type="button"
-        class="plain"
+        class="plain option"
         disabled={@setup.seat == :both}
         aria-label={choice.label}
         aria-pressed={@setup.level == choice}
@@ -116,7 +116,7 @@ view Formations(edit start: Start) {
     for i, choice in @choices {
       <button
         type="button"
-        class="plain"
+        class="plain option"
         aria-label={choice.name}
         aria-pressed={@chosen == i}
         on.click={

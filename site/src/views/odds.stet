@@ -10,7 +10,7 @@ pub view OddsFields(odds: Odds, on.change: Odds) {
         for opener in Opener.all {
           <button
             type="button"
-            class="plain"
+            class="plain option"
             aria-pressed={odds.opener == opener}
             on.click={on.change(Odds { ..odds, opener })}
           >

@@ -7,19 +7,12 @@ p { min-height: 1lh; margin: 0; color: var(--faint) }
   p { min-height: 2lh }
 }
 
-.portions { display: grid; grid-template-columns: repeat(7, 1fr); gap: 0.3rem; align-self: start }
+.portions { display: grid; grid-template-columns: repeat(7, 1fr); gap: var(--pill-gap); align-self: start }
 .most { grid-column: span 2 }
+.portions button { text-align: center }
 
-.portions button {
-  min-height: 2.2rem;
-  border: 1px solid var(--rule);
-  border-radius: 1.1rem;
-  font-weight: 600;
-  text-align: center;
-}
-
-.portions button:hover { border-color: var(--gold) }
-.portions [aria-pressed="true"] { color: var(--night); background: var(--gold) }
+/* Unlike a tool, a strength keeps this border after a tap on a touch screen. */
+.portions .pill:hover { border-color: var(--gold) }
 
 .unions { display: flex; grid-row: 3; flex-wrap: wrap; gap: 0.3rem }
 .unions button:has(.caution) { box-shadow: inset 0 0 0 2px var(--alarm) }

@@ -36,7 +36,7 @@ pub view Orders() {
 view Portions(strength: Int) {
   <div class="portions" role="group" aria-label="Strength to send">
     <button
-      class="plain most"
+      class="plain pill most"
       aria-pressed={picking.portion is none}
       on.click={picking.set_portion(none)}
     >
@@ -44,7 +44,7 @@ view Portions(strength: Int) {
     </button>
     for amount in 1..strength {
       <button
-        class="plain"
+        class="plain pill"
         aria-label="Send {amount}"
         aria-pressed={picking.portion == amount}
         on.click={picking.set_portion(amount)}

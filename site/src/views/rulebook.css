@@ -6,8 +6,8 @@ p { max-width: none }
 strong { color: var(--gold) }
 svg { width: 100% }
 
-polygon { fill: #2c4481; stroke-linejoin: round }
-.garden { fill: #23765f }
+polygon { fill: var(--tile); stroke-linejoin: round }
+.garden { fill: var(--garden) }
 .closed { fill: #e8402f88; stroke: var(--alarm); stroke-width: 4 }
 circle { fill: var(--gold) }
 path { stroke: var(--gold); stroke-width: 4; stroke-dasharray: 1 11; stroke-linecap: round }

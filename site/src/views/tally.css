@@ -1,16 +1,5 @@
-.tally {
-  display: grid;
-  grid-template-columns: 1fr;
-  gap: 0.55rem;
-  margin: 0;
-  padding-block: 0.8rem;
-  border-block: 1px solid var(--rule);
-}
-
+.tally { gap: 0.55rem }
 .tally > div { display: grid; grid-template-columns: 1fr auto; gap: 0.1rem }
-dt { color: var(--faint); font-weight: 400 }
-dd { margin: 0 }
-.figure { font-weight: 600; font-variant-numeric: tabular-nums }
 .gauge { grid-column: span 2 }
 svg { display: block; width: 100%; max-width: 24rem; overflow: visible }
 

@@ -10,7 +10,7 @@ pub view Tally() {
   live free = @board.bodies().sum(cell => @board.strength(cell))
   live gathered = hex.garden.map(cell => @board.strength(cell)).max() else 0
 
-  <dl class="tally">
+  <dl class="readout tally">
     <div>
       <dt>"Strongest in the garden"</dt>
       <dd class="figure">
