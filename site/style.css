@@ -25,15 +25,13 @@
   --pill-gap: 0.3rem;
 }
 
-/* The browser mustn't shift the page either, to follow text that has moved or to fit a scrollbar. */
-html { overflow-anchor: none; overflow-y: scroll }
-
 body {
   min-height: 100dvh;
   color: var(--paper);
   background: radial-gradient(ellipse at 35% 45%, #22397a, var(--night) 70%) var(--night);
 }
 
+/* Its least height is in src/taps.css, with all else that keeps the page still under a finger. */
 .page {
   /* These are the names that Stet's look goes by. */
   --background: var(--night);
@@ -48,7 +46,6 @@ body {
 
   display: grid;
   grid-template: auto 1fr / minmax(0, 1fr);
-  min-height: max(100dvh, var(--held));
   max-width: 86rem;
   margin-inline: auto;
   padding: 0.9rem 1.5rem;

@@ -5,7 +5,7 @@ import ./game
 import ./game/hint
 import ./game/picking
 import ./music
-import ./scrolling
+import ./taps { Shield }
 import ./thinker { AnyBrowser, Device }
 import ./views/arranging { Arranging }
 import ./views/banner { Banner }
@@ -15,7 +15,6 @@ import ./views/lessons { Lesson, TrialList }
 import ./views/new_duel { NewDuel }
 import ./views/orders { Orders }
 import ./views/rulebook { Rulebook }
-import ./views/shield { Shield }
 import ./views/stage { Stage }
 import ./views/tally { Tally }
 import ./views/thoughts { Thoughts }
@@ -47,7 +46,7 @@ fn press(event: KeyEvent) {
 }
 
 view Page() {
-  <div class="page dark" style.--held="{scrolling.held_height}px" on.keydown={press(event)}>
+  <div class="page dark" style.--held="{taps.held_height}px" on.keydown={press(event)}>
     <Masthead/>
     <main>
       if game.draft is some(draft) { <Arranging draft={draft}/> } else { <Playing/> }

@@ -6,6 +6,7 @@ import ../play/words
 import ../rules/board { Piece, total_strength }
 import ../rules/hex
 import ../rules/start { Layout, count_guards, count_strength }
+import ../taps
 import ./banner { Notice }
 import ./cells { Target }
 import ./geometry { hexagon, place }
@@ -13,7 +14,6 @@ import ./names { Names }
 import ./new_duel { Warning }
 import ./odds { OddsFields }
 import ./pieces { Pieces }
-import ./shield
 import ./stage { Terrace }
 
 pub view Arranging(draft: Draft) {
@@ -25,7 +25,7 @@ pub view Arranging(draft: Draft) {
   // The button that was pressed is about to go, so the focus returns to where all this began. That
   // scrolls a phone to the top.
   fn leave(tap: PointerEvent) {
-    shield.cover(tap)
+    taps.cover(tap)
     Window.focus("new-duel")
   }
 

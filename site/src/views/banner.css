@@ -1,19 +1,12 @@
-/* Its words never change its height, since the board and the buttons are below it. */
+/* Its height is fixed in taps.css, and allows for this padding and these lines. */
 .banner {
   display: flex;
   gap: 0.7rem;
   align-items: center;
-  height: 6.4em;
   padding: 0.2rem 0.8rem;
   border: 1px solid;
   border-radius: 0.9rem;
   background: var(--panel);
-}
-
-.words { max-height: 100%; overflow-y: auto }
-
-@media (max-width: 23rem) {
-  .banner { height: 7.75em }
 }
 
 .monkey { color: var(--gold) }

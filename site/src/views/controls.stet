@@ -1,10 +1,10 @@
-// The buttons that act on the duel as a whole.
+// The buttons that act on the duel as a whole. taps.css lays them out, so that they never move.
 import icons { Icon }
 import ../game
 import ../game/hint
 
 pub view Controls() {
-  <div class="row">
+  <div class="row controls">
     if game.board_setup.seat != :neither {
       <button
         data-tip="Take back your last move"

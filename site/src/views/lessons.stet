@@ -34,6 +34,7 @@ pub view TrialList(on.close) {
 pub view Lesson(trial: Trial) {
   <section class="lesson">
     // This comes first, so that it's the banner that takes its place, and not a button or a cell.
+    // See taps.stet.
     <button class="link" on.click={game.leave_trial()}>"Back to the duel"</button>
     <h2>"Trial {Int(trial) + 1}: {trial.title}"</h2>
     <p>{trial.lesson()}</p>
