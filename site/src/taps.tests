@@ -1,6 +1,6 @@
 // A tap is aimed at what's on the screen, so these tests tap spots of the screen, and not buttons.
 import random
-import test_tabs { BoundingBox, BrowserTab, becomes_true, css, wait }
+import test_tabs { BoundingBox, BrowserTab, becomes_true, css, open_tab, wait }
 import ./acting { arrange, click_all, click_cells, open_touch_screen, open_trial }
 import ./reading { banner, bodies, figures, moves_made, story }
 import ./rules/hex { at }
@@ -79,6 +79,45 @@ test "a tap on Undo's lower edge just after the computer has won still undoes" {
   expect moves_made(tab) == 0 and tab.is_enabled("Redo")
   tab.click("Redo")
   expect moves_made(tab) == 2 and banner(tab).starts_with("The Monkey King wins")
+}
+
+test "a click that's on its way to Undo as the computer wins still undoes" {
+  tab = open_tab("/")
+  tab.resize(1280, 800)
+  click_cells(tab, "h3 g3")
+  undo = tab.bounding_box("Undo")
+  wait(2s)
+  expect tab.is_visible("Heaven wins")
+  tab.point_at(css("html"), undo.x + undo.width / 2.0, undo.y + undo.height / 2.0)
+  tab.pointer_down()
+  tab.pointer_up()
+  expect bodies(tab) == "h3=12"
+}
+
+// The button that leads on from an ending erases what was played, and the computer can end a duel
+// at any moment.
+test "the button that an ending brings never appears where another one was" {
+  set_time_limit(120s)
+  (width, height) = each((1280, 800), (340, 700))
+  (menu, choice, clicks) = each(
+    ("New duel", "Be the Monkey King", "h3 g3"),
+    ("New duel", "Watch", ""),
+    ("Learn by trials", "Bar the Gate", "g4 h4"),
+    ("Learn by trials", "Bar the Gate", "c6 c5"),
+  )
+  tab = open_tab("/")
+  tab.resize(width, height)
+  tab.click(menu)
+  tab.click(css("dialog :not(.formations) > button", showing: choice))
+  if menu == "New duel" { tab.click("Begin") }
+  click_cells(tab, clicks)
+
+  labels = tab.texts(css(".sidebar button"))
+  places = labels.map(label => tab.bounding_box(css(".sidebar button", text: label)))
+  expect not places.is_empty() and tab.count(css(".sidebar .primary")) == 0
+  expect becomes_true(60s, () => tab.count(css(".sidebar .primary")) == 1)
+  brought = tab.bounding_box(css(".sidebar .primary"))
+  expect not places.any(place => place.overlaps(brought))
 }
 
 // Heaven answers at random, so this begins again until he captures nothing.
@@ -169,52 +208,67 @@ test "a tap for a strength doesn't land on a Merge that a hint has just brought"
 // Each begins a duel or trial, and plays it to an ending and back.
 type Scene = merged | captured | burned_out | watched | trial_won | trial_lost | trials_done
 
-// Gives the steps that are left to take.
-fn set_up(tab: BrowserTab, scene: Scene) -> Text {
+fn set_up(tab: BrowserTab, scene: Scene) {
   match scene {
-    :merged => {
-      click_all(tab, ["New duel", "Play with a friend", "Begin"])
-      "h3 f5 g4 h4 h wait f5 h3 send most merge u u u u r r r r"
-    }
-    :captured => {
-      click_all(tab, ["New duel", "Be the Monkey King", "Begin"])
-      "h3 g3 wait u u r r"
-    }
+    :merged => click_all(tab, ["New duel", "Play with a friend", "Begin"])
+    :captured => click_all(tab, ["New duel", "Be the Monkey King", "Begin"])
     :burned_out | :watched => {
       click_all(tab, ["New duel", if scene == :watched { "Watch" } else { "Play with a friend" }])
       tab.type("Incense", "2")
       tab.click("Begin")
-      if scene == :watched { "wait pause pause wait" } else { "h3 h2 u r" }
     }
-    :trial_won => {
-      open_trial(tab, "A Shake of the Body")
-      "e5 merge u r"
-    }
-    :trial_lost => {
-      open_trial(tab, "Bar the Gate")
-      "g4 h4 wait u r"
-    }
+    :trial_won => open_trial(tab, "A Shake of the Body")
+    :trial_lost => open_trial(tab, "Bar the Gate")
+    :trials_done => open_trial(tab, "The Queen Mother's Feast")
+  }
+}
+
+type Step =
+  | click_cell(Text)
+  | click_button(Text)
+  | click_hinted_cell
+  | make_winning_merge
+  | ask_for_hint
+  | undo
+  | redo
+  | wait_a_second
+
+fn steps_of(scene: Scene) -> List<Step> {
+  match scene {
+    :merged => [
+      :click_cell("h3"), :click_cell("f5"), :click_cell("g4"), :click_cell("h4"),
+      :ask_for_hint, :wait_a_second, :click_cell("f5"), :click_cell("h3"),
+      :click_button("Send 2"), :click_button("Most"), :make_winning_merge,
+      :undo, :undo, :undo, :undo, :redo, :redo, :redo, :redo,
+    ]
+    :captured => [:click_cell("h3"), :click_cell("g3"), :wait_a_second, :undo, :undo, :redo, :redo]
+    :burned_out => [:click_cell("h3"), :click_cell("h2"), :undo, :redo]
+    :watched => [:wait_a_second, :click_button("Pause"), :click_button("Resume"), :wait_a_second]
+    :trial_won => [:click_cell("e5"), :make_winning_merge, :undo, :redo]
+    :trial_lost => [:click_cell("g4"), :click_cell("h4"), :wait_a_second, :undo, :redo]
     :trials_done => {
-      open_trial(tab, "The Queen Mother's Feast")
-      "h wait hinted wait wait h wait hinted wait wait h wait hinted wait wait u r"
+      hinted_turn: List<Step> = [
+        :ask_for_hint, :wait_a_second, :click_hinted_cell, :wait_a_second, :wait_a_second,
+      ]
+      hinted_turn + hinted_turn + hinted_turn + [:undo, :redo]
     }
   }
 }
 
-// A click would scroll to its target first, so these are keys and events.
-fn take_step(tab: BrowserTab, step: Str) {
+// A real click would scroll to its target first, so these are keys and events.
+fn take_step(tab: BrowserTab, step: Step) {
   match step {
-    "u" | "r" | "h" => tab.press(step)
-    "wait" => wait(1s)
-    "send" => tab.fire_event("Send 2", "click")
-    "most" => tab.fire_event("Most", "click")
-    "merge" => tab.fire_event(css(".unions .primary"), "click")
-    "pause" => tab.fire_event(css(".sidebar button"), "click")
-    "hinted" => {
+    :click_cell(name) => tab.fire_event(css("#cell-{at(name)}"), "click")
+    :click_button(label) => tab.fire_event(label, "click")
+    :click_hinted_cell => {
       place = tab.attribute(css(".hint"), "transform") else panic("the hint is on a cell")
       tab.fire_event(css(".cell[transform='{place}']"), "click")
     }
-    else => tab.fire_event(css("#cell-{at(step)}"), "click")
+    :make_winning_merge => tab.fire_event(css(".unions .primary"), "click")
+    :ask_for_hint => tab.press("h")
+    :undo => tab.press("u")
+    :redo => tab.press("r")
+    :wait_a_second => wait(1s)
   }
 }
 
@@ -222,7 +276,7 @@ fn boxes(tab: BrowserTab, selector: Str) -> List<BoundingBox> {
   if tab.is_visible(css(selector)) { tab.bounding_boxes(css(selector)) } else { [] }
 }
 
-const onward = ".sidebar > .row .primary"
+const onward = ".controls .primary"
 const fixtures = ".stage, button:not(.orders *, {onward})"
 
 // Pause and Resume differ in width, so this leaves that out.
@@ -232,7 +286,7 @@ fn places_of_fixtures(tab: BrowserTab) -> List<(F64, F64, F64)> {
 
 // Measured from Undo, so that they can be compared however the page is scrolled.
 fn boxes_in_orders(tab: BrowserTab, selector: Str) -> List<BoundingBox> {
-  top = tab.bounding_box(css(".sidebar > .row")).y
+  top = tab.bounding_box(css(".controls")).y
   boxes(tab, selector).map(box => BoundingBox { ..box, y: box.y - top })
 }
 
@@ -257,7 +311,8 @@ test "play never moves the board or a button, and Merge and Play again have thei
   tab = open_touch_screen(width, height)
   var rng = random.new(width), strengths = List<BoundingBox>(), unions = List<BoundingBox>()
   for scene in Scene.all {
-    for step in set_up(tab, scene).words() {
+    set_up(tab, scene)
+    for step in steps_of(scene) {
       scroll(tab, if rng.chance(0.6) { far } else { -F64(rng.below(height)) })
       (places, others) = (places_of_fixtures(tab), boxes(tab, "{fixtures}, .orders button"))
       take_step(tab, step)
@@ -289,7 +344,8 @@ test "the room that Undo leaves at the end of the page is given back as it's scr
 }
 
 fn play_through(tab: BrowserTab, scene: Scene) {
-  for step in set_up(tab, scene).words() { take_step(tab, step) }
+  set_up(tab, scene)
+  for step in steps_of(scene) { take_step(tab, step) }
 }
 
 test "a button that changes what's on the page leaves nothing to press where it was" {

@@ -1,4 +1,4 @@
-import test_tabs { becomes_true, css, open_tab, wait }
+import test_tabs { css, open_tab, wait }
 import ../acting { click_all, click_cells, open_duel }
 import ../reading { banner, bodies, cells_with, figures, guards, moves_made, story }
 
@@ -133,43 +133,4 @@ test "a watched duel can't be paused once it's over, and Play again plays it aga
   expect moves_made(tab) == 0 and figures(tab)[2] == "1 move left" and tab.is_enabled("Pause")
   wait(5s)
   expect moves_made(tab) == 1 and tab.is_visible("Heaven wins")
-}
-
-test "a click that's on its way to Undo as the computer wins still undoes" {
-  tab = open_tab("/")
-  tab.resize(1280, 800)
-  click_cells(tab, "h3 g3")
-  undo = tab.bounding_box("Undo")
-  wait(2s)
-  expect tab.is_visible("Heaven wins")
-  tab.point_at(css("html"), undo.x + undo.width / 2.0, undo.y + undo.height / 2.0)
-  tab.pointer_down()
-  tab.pointer_up()
-  expect bodies(tab) == "h3=12"
-}
-
-// The button that leads on from an ending erases what was played, and the computer can end a duel
-// at any moment.
-test "the button that an ending brings never appears where another one was" {
-  set_time_limit(120s)
-  (width, height) = each((1280, 800), (340, 700))
-  (menu, choice, clicks) = each(
-    ("New duel", "Be the Monkey King", "h3 g3"),
-    ("New duel", "Watch", ""),
-    ("Learn by trials", "Bar the Gate", "g4 h4"),
-    ("Learn by trials", "Bar the Gate", "c6 c5"),
-  )
-  tab = open_tab("/")
-  tab.resize(width, height)
-  tab.click(menu)
-  tab.click(css("dialog :not(.formations) > button", showing: choice))
-  if menu == "New duel" { tab.click("Begin") }
-  click_cells(tab, clicks)
-
-  labels = tab.texts(css(".sidebar button"))
-  places = labels.map(label => tab.bounding_box(css(".sidebar button", text: label)))
-  expect not places.is_empty() and tab.count(css(".sidebar .primary")) == 0
-  expect becomes_true(60s, () => tab.count(css(".sidebar .primary")) == 1)
-  onward = tab.bounding_box(css(".sidebar .primary"))
-  expect not places.any(place => place.overlaps(onward))
 }
