@@ -1,5 +1,5 @@
 import test_tabs { css, open_tab }
-import ./acting { click_cells, open_duel }
+import ./acting { click_all, click_cells, open_duel }
 import ./reading { bodies, figures, guards, markers, ring_guards, story }
 
 with test_tabs
@@ -10,6 +10,22 @@ test "the page opens with the Monkey King below twelve guards, ready to move" {
   expect bodies(tab) == "i3=12"
   expect markers(tab) == "h3=12 h4=12 i1=3 i2=12 i4=12 i5=3"
   expect markers(tab, selector: ".part") == "i1=3 i5=3"
+}
+
+test "the first duel in README.md plays as it's shown" {
+  tab = open_tab("/")
+  click_all(tab, ["New duel", "Play with a friend", "The Ring", "Begin"])
+  click_cells(tab, "h3 f5 g4 h4 h3")
+  tab.click("Merge into f5 (12)")
+  expect story(tab).reversed() == [
+    "12 steps from i3 to h3.",
+    "12 at h3 splits off 3 to f5.",
+    "A guard marches from g4 to h4.",
+    "9 at h3 merges into f5, making 12.",
+  ]
+  expect tab.is_visible("The Monkey King wins")
+  click_all(tab, ["Undo", "Undo"])
+  expect tab.is_visible("Heaven to move") and guards(tab) == ring_guards
 }
 
 test "the board can be played from the keyboard" {
